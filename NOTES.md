@@ -1,0 +1,38 @@
+# Notes
+
+## Open questions
+- **Does the pointer after a wrong try count as help?** We say no. Everyone gets it without asking, so only having a decoy removed counts. A learner can lean on the pointers, so mentors see each learner's number of tries beside "Unaided".
+- **Who may join?** Anyone who can reach the site and has an email address, as a learner. So a learner could take help in a second account, and then solve the puzzle unaided in her first. A club that minds can turn joining off in share/joining.stet, and invite each learner.
+- **May a mentor correct a puzzle that has been tried?** Only its title and its task. Changing its lines would change what the earlier results mean, and could make a removed decoy a needed line. The mentor makes a copy instead, and hides the old one.
+
+## Rules that must always hold
+Who may see and do what:
+- A **visitor** can only join, sign in or reset a password.
+- A **learner** sees the published puzzles, with their lines shuffled, and her own tries. She can check a program, and ask to have a decoy removed.
+- A **mentor** writes, edits, publishes, hides and deletes any of the club's puzzles, and sees every learner's tries. Mentors can invite learners and disable them.
+- An **admin** is a mentor who also gives out roles.
+
+The rules:
+1. Every order that satisfies the mentor's constraints is accepted, and nothing else is.
+2. Identical lines are interchangeable, even if the mentor marked one of them as a decoy.
+3. After a wrong try, the learner is pointed to one line, and it really is misplaced or missing.
+4. Help never removes a needed line, so a puzzle can always still be solved.
+5. A puzzle finished with help never counts as unaided. Help can't be given back, and a result is final.
+6. A learner can't see the constraints, or which lines are decoys, beyond what her own pointers and help tell her.
+7. A learner can't see or change anyone else's tries.
+8. Only mentors can change puzzles.
+9. Once someone has tried a puzzle, its lines, constraints and decoys stay as they are, and it can't be deleted.
+
+## Other rules
+- A puzzle has 2 to 16 needed lines and up to 8 decoys. A line has up to 120 characters.
+- Lines are identical if they differ only in spacing, or in how an accent is encoded. Capitals matter.
+- A mentor writes the lines in one order that works, so a line can only be made to come after lines above it. Constraints can't form a circle.
+- A line that ends in a colon indents those below it, until one that begins with "end", "otherwise" or "else". That's only for show, and isn't judged.
+- A learner is told how many lines the program needs. Each learner gets her own shuffle, which takes no account of the answer.
+- The pointer doesn't say whether a misplaced line is a decoy or only too early, nor where a missing line goes.
+- Each wrong try lets a learner have one decoy removed, and these don't add up. A decoy that she used in that try goes first.
+- Checking the same program twice in a row counts as one try.
+- Every try is counted, but only a learner's first 99 at a puzzle and her latest are kept.
+- A mentor's tries, and a learner's once she has solved the puzzle, are practice. They're judged, but not saved.
+- Hiding a puzzle keeps its results, and publishing it again brings back each learner's progress.
+- Mistakes are ranked by how many learners made them, and then by how often. Each wrong try counts for the one mistake that was pointed out.
