@@ -1,0 +1,42 @@
+import ./solution { correct_programs, Sketch, sketched, Step, tea, texts, Word }
+
+test "each order that meets the constraints is accepted" {
+  expect accepts(tea, ["fill kettle", "boil kettle", "bag in cup", "pour"])
+  expect accepts(tea, ["fill kettle", "bag in cup", "boil kettle", "pour"])
+  expect accepts(tea, ["bag in cup", "fill kettle", "boil kettle", "pour"])
+  expect accepted_programs(tea, 10).size == 3 and accepted_programs(tea, 2).size == 2
+}
+
+test "a broken constraint, a missing line, a repeat or a decoy isn't accepted" {
+  expect not accepts(tea, ["boil kettle", "fill kettle", "bag in cup", "pour"])
+  expect not accepts(tea, ["fill kettle", "boil kettle", "bag in cup"])
+  expect not accepts(tea, ["fill kettle", "boil kettle", "bag in cup", "bag in cup"])
+  expect not accepts(tea, ["fill kettle", "boil kettle", "bag in cup", "pour", "freeze"])
+  expect not accepts(tea, [])
+}
+
+test "an identical line is read as whichever step makes the rest work" {
+  answer = Solution {
+    steps: [Step { text: "hop" }, Step { text: "hop" }, Step { text: "clap", after: [1] }],
+  }
+
+  expect accepts(answer, ["hop", "clap", "hop"]) and accepts(answer, ["hop", "hop", "clap"])
+  expect not accepts(answer, ["clap", "hop", "hop"])
+  expect accepted_programs(answer, 10).size == 2
+}
+
+test "the most identical lines that a puzzle can have are judged in good time" {
+  hops = List.filled(15, Step { text: "hop" })
+  answer = Solution { steps: hops + [Step { text: "rest", after: List.filled_by(15, it => it) }] }
+  expect accepts(answer, List.filled(15, Text("hop")) + ["rest"])
+  expect fit(answer, List.filled(14, Text("hop")) + ["rest", "hop"]).size == 14
+}
+
+test "the search agrees with trying every order" (sketches: List<Sketch>, words: List<Word>) {
+  (answer, program) = (sketched(sketches), texts(words))
+  correct = correct_programs(answer)
+  expect correct.all(it => accepts(answer, it))
+  expect accepts(answer, program) == correct.has(program)
+  expect fit(answer, program).size == correct.map(it => it.common_prefix(program).size).max()
+  expect accepted_programs(answer, 1000).sorted() == correct.keys().sorted()
+}

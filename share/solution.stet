@@ -1,0 +1,44 @@
+// A puzzle's answer, and what it means for a program to match it. The page has this code so that
+// the editor can show a mentor what it accepts. A learner's page is never sent a Solution.
+
+pub const min_steps = 2
+pub const max_steps = 16
+pub const max_decoys = 8
+
+// A needed line. `after` has the positions of the steps that must come before it.
+pub data Step { text: Text, after: List<Int> = [] }
+
+// The steps are in one order that works, so the constraints can't form a circle.
+pub data Solution { steps: List<Step>, decoys: List<Text> = [] }
+  where min_steps <= steps.size <= max_steps and decoys.size <= max_decoys and are_in_order(steps)
+
+pub fn are_in_order(steps: [Step]) -> Bool {
+  every at, step in steps { step.after.all(earlier => 0 <= earlier < at) }
+}
+
+// How many lines with this text a correct program has.
+pub fn Solution.copies_needed(self, text: Str) -> Int { @steps.count(step => step.text == text) }
+
+// ## What's correct
+// A program is only a list of texts, so it can't tell one identical line from another. It's correct
+// if there's any way to read it as the mentor's steps.
+
+// Whether `order` gives each line of the program a step of its own, which has that line's text, and
+// whose constraints are met by the lines above it.
+pub spec fn Solution.is_reading(self, program: [Text], order: [Int]) -> Bool {
+  order.size == program.size and every at, step in order {
+    0 <= step < @steps.size
+      and @steps[step].text == program[at]
+      and not order[..at].has(step)
+      and every earlier in @steps[step].after { order[..at].has(earlier) }
+  }
+}
+
+// Whether nothing is wrong with these lines so far, though more may have to follow.
+pub spec fn Solution.can_begin_with(self, program: [Text]) -> Bool {
+  any order: List<Int> { @is_reading(program, order) }
+}
+
+pub spec fn Solution.is_solved_by(self, program: [Text]) -> Bool {
+  program.size == @steps.size and @can_begin_with(program)
+}
