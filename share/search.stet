@@ -3,31 +3,59 @@
 // When several steps have a line's text, taking the first that fits isn't enough, since a later
 // line may need another of them. So the search keeps every set of steps that the lines so far could
 // stand for. There are at most 2^16 such sets, however many orders there are.
+part search_proofs
+
 import ./solution { Solution }
 
 // A set of steps, with one bit for each position.
 pub type Placed = u16
 
-pub fn is_placed(placed: Placed, step: Int) -> Bool { placed & (1 << step) != 0 }
+pub fn is_placed(placed: Placed, step: Int) -> Bool { 0 <= step < 16 and placed & (1 << step) != 0 }
 
-fn with_step(placed: Placed, step: Int) -> Placed { placed | (1 << step) }
-
-fn is_ready(answer: Solution, placed: Placed, step: Int) -> Bool {
-  not is_placed(placed, step) and answer.steps[step].after.all(it => is_placed(placed, it))
-}
-
-// Returns the sets that are possible after one more line.
-fn advance(answer: Solution, possible: [Placed], line: Str) -> List<Placed> {
-  var next = Set<Placed>()
-  for placed in possible {
-    for step in 0..answer.steps.size {
-      if answer.steps[step].text == line and is_ready(answer, placed, step) {
-        next.add(with_step(placed, step))
-      }
-    }
+fn with_step(placed: Placed, step: Int) -> Placed {
+  require 0 <= step < 16
+  claim every other in 0..16 {
+    is_placed(result, other) == (other == step or is_placed(placed, other))
   }
 
-  next.into_list()
+  placed | (1 << step)
+}
+
+// Whether the line can stand for this step, straight after those that have been placed.
+fn can_follow(answer: Solution, placed: Placed, line: Str, step: Int) -> Bool {
+  answer.steps.get(step) is some(found)
+    and found.text == line
+    and not is_placed(placed, step)
+    and found.after.all(earlier => is_placed(placed, earlier))
+}
+
+// Returns the sets that one more line can turn this one into.
+fn successors(answer: Solution, placed: Placed, line: Str) -> List<Placed> {
+  claim every later in result { is_successor(answer, placed, line, later) }
+  claim every step in 0..answer.steps.size {
+    if can_follow(answer, placed, line, step) { result.has(with_step(placed, step)) }
+  }
+
+  var found = List<Placed>()
+  for step in 0..answer.steps.size {
+    if can_follow(answer, placed, line, step) { found.push(with_step(placed, step)) }
+  }
+
+  found
+}
+
+// Returns the sets that are possible after one more line, each once.
+fn advance(answer: Solution, possible: [Placed], line: Str) -> List<Placed> {
+  claim are_successors(answer, possible, line, result)
+
+  var next = Set<Placed>()
+  for at, placed in possible {
+    invariant are_successors(answer, possible[..at], line, next.keys())
+
+    next.extend(successors(answer, placed, line))
+  }
+
+  next.keys()
 }
 
 // The first `size` lines of a program fit, and `placed` is one set of steps that they stand for.
@@ -35,10 +63,24 @@ pub data Fit { size: Size, placed: Placed }
 
 // Finds the longest beginning of the program that has nothing wrong with it.
 pub fn fit(answer: Solution, program: [Text]) -> Fit {
+  claim result.size <= program.size and answer.can_begin_with(program[..result.size])
+  claim every size in result.size + 1..=program.size { not answer.can_begin_with(program[..size]) }
+
   var possible: List<Placed> = [0]
+  proof starts_with_nothing(answer)
   for at, line in program {
+    invariant not possible.is_empty() and are_readings(answer, program[..at], possible)
+
     next = advance(answer, possible, line)
-    if next.is_empty() { return Fit { size: at, placed: possible[0] } }
+    proof advance_keeps_readings(answer, program[..at + 1], possible, next)
+    if next.is_empty() {
+      prove every size in at + 1..=program.size { not answer.can_begin_with(program[..size]) } by {
+        beginnings_fit(answer, program[..size], at + 1)
+      }
+
+      return Fit { size: at, placed: possible[0] }
+    }
+
     possible = next
   }
 
@@ -46,6 +88,8 @@ pub fn fit(answer: Solution, program: [Text]) -> Fit {
 }
 
 pub fn accepts(answer: Solution, program: [Text]) -> Bool {
+  claim result == answer.is_solved_by(program)
+
   program.size == answer.steps.size and fit(answer, program).size == program.size
 }
 
