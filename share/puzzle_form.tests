@@ -1,0 +1,40 @@
+import ./solution { Sketch, sketched, tea, Word }
+
+pub fn tea_form() -> PuzzleForm { PuzzleForm.of("Tea", "Make a cup of tea.", tea) }
+
+fn line(id: Int, text: LineText, after: List<Int> = []) -> ProgramLine {
+  ProgramLine { id, text, after }
+}
+
+test "a solution comes back from its form" (sketches: List<Sketch>, decoys: List<Word>) {
+  answer = sketched(sketches, decoys)
+  form = PuzzleForm.of("Title", "Task", answer)
+  expect solution_of(form.lines, form.decoys) == answer
+}
+
+test "constraints follow the lines' ids, and not their positions" {
+  answer = solution_of([line(7, "a"), line(0, "b"), line(1, "c", after: [0, 7, 0])], [])
+  expect answer.steps.map(step => step.after) == [[], [], [0, 1]]
+}
+
+test "a line can't come after itself, a later line or one that's gone" {
+  expect solution_of([line(0, "a", after: [1]), line(1, "b", after: [0])], []) fails e
+    and e.message == "Line 1 has to come after line 2, but isn't below it."
+  expect solution_of([line(0, "a"), line(1, "b", after: [each(1, 9)])], []) fails _
+  expect solution_of([line(0, "a"), line(0, "b")], []) fails _
+}
+
+test "a puzzle has 2 to 16 lines, and up to 8 decoys" {
+  lines = List.filled_by(17, id => line(id, "hop"))
+  decoys = List.filled_by(9, id => DecoyLine { id, text: "skip" })
+  expect solution_of(lines[..each(2, 16)], decoys[..each(0, 8)]).steps[0].text == "hop"
+  expect solution_of(lines[..each(0, 1, 17)], []) fails e
+    and e.message == "A program needs from 2 to 16 lines."
+  expect solution_of(lines[..2], decoys) fails e and e.message.contains("up to 8 decoys")
+}
+
+test "lines that look the same become the same" {
+  expect tidied(each("  say café ", "say\u{a0}\t cafe\u{301}", "say\ncaf\u{200b}é")) == "say café"
+  expect tidied("Say café") != tidied("say café")
+  expect tidied("\u{a0}\u{200b}") fails _
+}
