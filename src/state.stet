@@ -1,19 +1,16 @@
 // What the server saves, and the rules that it follows. Rows are held in memory, and each change is
 // synced to a log on disk before the reply is sent.
 import server/members
+import server/private_rows { Private }
 import server/saved_state
 import server/store
+import ../share/puzzle_form { Task, Title }
+import ../share/solution { Solution }
 import ./roles { Role }
 
 // A form shows the message that follows each `where`.
 pub type UserName = Text
   where not it.is_blank() and it.char_count() <= 100, "Enter a name of up to 100 characters."
-
-pub type Title = Text
-  where not it.is_blank() and it.char_count() <= 80, "Enter a title of up to 80 characters."
-
-pub type Task = Text
-  where not it.is_blank() and it.char_count() <= 600, "Describe the task in up to 600 characters."
 
 // What a learner may know about a puzzle, once it's published.
 pub data Puzzle { title: Title, task: Task, is_published: Bool = false }
@@ -21,7 +18,16 @@ pub data Puzzle { title: Title, task: Task, is_published: Bool = false }
 pub type State {
   // By user id. Show these to others, and not email addresses.
   pub names: store.Table<Text, UserName> = store.Table(),
-  pub puzzles: store.Table<Text, Puzzle> = store.Table(),  // by id
+  pub puzzles: store.Table<Text, Puzzle> = store.Table(),             // by id
+  pub answers: store.Table<Text, Private<Solution>> = store.Table(),  // by puzzle id
+}
+
+// An answer belongs to the mentors together, and not to one account.
+pub const mentors = "mentors"
+
+pub fn State.put_puzzle(edit self, id: Str, take puzzle: Puzzle, take answer: Solution) {
+  @puzzles.put(id, puzzle)
+  @answers.put(id, Private(mentors, answer))
 }
 
 pub State is store.Tables
@@ -47,13 +53,25 @@ pub State is saved_state.Stored {
   // This runs after every change, whichever mutation, job or sign-up made it. If a rule is broken,
   // nothing is saved.
   fn rules(before: State, after: State, edit tx: saved_state.Tx) {
-    State { names, puzzles } = after
+    State { names, puzzles, answers } = after
     is_mentor = tx.role >= Role.mentor.rank()
 
     only_own_name = names.all_changes(before.names, (member_id, _, _) => member_id == tx.user_id)
     tx.guard_rule("only a mentor can set someone else's name", only_own_name or is_mentor)
 
     same_puzzles = puzzles.all_changes(before.puzzles, (_, _, _) => false)
-    tx.guard_rule("only a mentor can change a puzzle", same_puzzles or is_mentor)
+      and answers.all_changes(before.answers, (_, _, _) => false)
+    kept_mentors_only =
+      tx.keeps_rule("only a mentor can change a puzzle", same_puzzles or is_mentor)
+    proved require kept_mentors_only
+  }
+
+  fn invariants(before: State, after: State, edit checks: saved_state.Checks) {
+    State { puzzles, answers, .. } = after
+    are_paired = puzzles.all_changes(
+      before.puzzles,
+      (id, _, _) => puzzles.has(id) == answers.has(id),
+    ) and answers.all_changes(before.answers, (id, _, _) => puzzles.has(id) == answers.has(id))
+    checks.guard_rule("a puzzle and its answer are saved together", are_paired)
   }
 }

@@ -1,5 +1,6 @@
 // These tests break each rule in `State.rules` on purpose. The mutations never do, so nothing else
 // would notice if a rule were weakened or removed.
+import ../share/solution
 
 const tea = Puzzle { title: "Tea", task: "Make tea." }
 
@@ -7,7 +8,7 @@ const tea = Puzzle { title: "Tea", task: "Make tea." }
 // learners.
 fn is_allowed(user_id: Str, make_edit: fn(edit State)) -> Bool {
   var before = State {}
-  before.puzzles.insert("tea", tea)
+  before.put_puzzle("tea", tea, solution.tea)
   role = if user_id == "mo" { Role.mentor } else { Role.learner }
   var after = copy before, tx = saved_state.fake_tx(user_id, Moment.epoch(), role.rank())
   make_edit(edit after)
@@ -23,6 +24,15 @@ test "only a mentor can set someone else's name" {
 test "only a mentor can change a puzzle" {
   published = Puzzle { ..tea, is_published: true }
   expect is_allowed("mo", db => db.puzzles.put("tea", published))
-  expect not is_allowed("ann", db => db.puzzles.put(each("tea", "new"), published))
-  expect not is_allowed("ann", db => db.puzzles.remove("tea"))
+  expect not is_allowed("ann", db => db.puzzles.put("tea", published))
+  expect not is_allowed("ann", db => db.put_puzzle("new", tea, solution.tea))
+
+  no_decoys = Solution { ..solution.tea, decoys: [] }
+  expect is_allowed("mo", db => db.put_puzzle("tea", tea, no_decoys))
+  expect not is_allowed("ann", db => db.put_puzzle("tea", tea, no_decoys))
+}
+
+test "a puzzle and its answer are saved together" {
+  expect not is_allowed("mo", db => db.puzzles.put("new", tea))
+  expect not is_allowed("mo", db => db.answers.remove("tea"))
 }

@@ -1,0 +1,66 @@
+// Writing and publishing puzzles. Every export here is for mentors only.
+import calls { Edit, Seen }
+import server/backend { Staff, Tx }
+import ../share/puzzle_form { PuzzleForm, solution_of, Title }
+import ./access
+import ./state { Puzzle, State }
+
+// A puzzle with its answer, as a mentor sees it.
+pub data FullPuzzle { key id: Text, form: PuzzleForm, is_published: Bool }
+
+fn full_puzzle(db: State, mentor: Staff, id: Str) -> FullPuzzle {
+  (puzzle, answer) = access.puzzle_with_answer(db, mentor, id)
+  FullPuzzle {
+    id,
+    form: PuzzleForm.of(puzzle.title, puzzle.task, answer),
+    is_published: puzzle.is_published,
+  }
+}
+
+export query get(mentor: Staff, db: State, id: Text) -> FullPuzzle { full_puzzle(db, mentor, id) }
+
+// A new puzzle is hidden, so that the mentor can try it first. Returns its id.
+export mutation add(_: Staff, edit db: State, edit tx: Tx, form: PuzzleForm) -> Text {
+  id = tx.new_id()
+  db.put_puzzle(
+    id,
+    Puzzle { title: form.title, task: form.task },
+    solution_of(form.lines, form.decoys),
+  )
+  id
+}
+
+export mutation update(
+  mentor: Staff,
+  edit db: State,
+  id: Text,
+  change: Edit<PuzzleForm>,
+) -> PuzzleForm {
+  (saved, saved_answer) = access.puzzle_with_answer(db, mentor, id)
+  PuzzleForm { title, task, lines, decoys } =
+    change.over(PuzzleForm.of(saved.title, saved.task, saved_answer))
+  answer = solution_of(lines, decoys)
+  db.put_puzzle(id, Puzzle { ..saved, title, task }, answer)
+  PuzzleForm.of(title, task, answer)
+}
+
+// Makes a hidden copy that nobody has tried, and returns its id.
+export mutation duplicate(mentor: Staff, edit db: State, edit tx: Tx, id: Text) -> Text {
+  (original, answer) = access.puzzle_with_answer(db, mentor, id)
+  title = Title.of("{original.title} (copy)") else original.title
+  copy_id = tx.new_id()
+  db.put_puzzle(copy_id, Puzzle { title, task: original.task }, answer)
+  copy_id
+}
+
+export mutation set_published(mentor: Staff, edit db: State, id: Text, is_published: Bool) {
+  (saved, _) = access.puzzle_with_answer(db, mentor, id)
+  db.puzzles.put(id, Puzzle { ..saved, is_published })
+}
+
+export mutation delete(mentor: Staff, edit db: State, seen: Seen<FullPuzzle>) {
+  id = seen.value.id
+  seen.check_unchanged(full_puzzle(db, mentor, id))
+  db.puzzles.remove(id)
+  db.answers.remove(id)
+}
