@@ -17,8 +17,8 @@ import ./people
 import ./routes
 import ./state { database }
 
-// Only these can look inside a saved answer.
-claim never uses private_rows.read_as except [access.puzzle_with_answer]
+// Only these can look inside a saved answer, or a learner's work.
+claim never uses private_rows.read_as except [access.puzzle_with_answer, state.State.rules]
 
 fn main() {
   system.private_file_modes()  // so that this machine's other users can't read what it saves

@@ -6,7 +6,7 @@ import ./access
 import ./state { Puzzle, State }
 
 // A puzzle with its answer, as a mentor sees it.
-pub data FullPuzzle { key id: Text, form: PuzzleForm, is_published: Bool }
+pub data FullPuzzle { key id: Text, form: PuzzleForm, is_published: Bool, has_been_tried: Bool }
 
 fn full_puzzle(db: State, mentor: Staff, id: Str) -> FullPuzzle {
   (puzzle, answer) = access.puzzle_with_answer(db, mentor, id)
@@ -14,6 +14,7 @@ fn full_puzzle(db: State, mentor: Staff, id: Str) -> FullPuzzle {
     id,
     form: PuzzleForm.of(puzzle.title, puzzle.task, answer),
     is_published: puzzle.is_published,
+    has_been_tried: db.has_been_tried(id),
   }
 }
 
@@ -40,6 +41,12 @@ export mutation update(
   PuzzleForm { title, task, lines, decoys } =
     change.over(PuzzleForm.of(saved.title, saved.task, saved_answer))
   answer = solution_of(lines, decoys)
+  if db.has_been_tried(id) and answer != saved_answer {
+    fail calls.invalid(
+      "A learner has tried this puzzle, so its lines can't change. Make a copy, and change that."
+    )
+  }
+
   db.put_puzzle(id, Puzzle { ..saved, title, task }, answer)
   PuzzleForm.of(title, task, answer)
 }
@@ -60,6 +67,10 @@ export mutation set_published(mentor: Staff, edit db: State, id: Text, is_publis
 
 export mutation delete(mentor: Staff, edit db: State, seen: Seen<FullPuzzle>) {
   id = seen.value.id
+  if db.has_been_tried(id) {
+    fail calls.invalid("A learner has tried this puzzle, so it can't be deleted. Hide it instead.")
+  }
+
   seen.check_unchanged(full_puzzle(db, mentor, id))
   db.puzzles.remove(id)
   db.answers.remove(id)

@@ -1,0 +1,54 @@
+// One learner's work on one puzzle. Her result isn't saved, but follows from her tries and her
+// help.
+import ./feedback { Mistake }
+
+// Tries are numbered from 1. A correct one has no mistake.
+pub data Try { number: Int, program: List<Text>, mistake: Mistake?, at: Moment }
+
+// A decoy that was removed, and the number of the wrong try that it followed.
+pub data Removal { line: Text, after_try: Int }
+
+// It begins with her first try.
+pub data Progress { earlier: List<Try> = [], latest: Try, removals: List<Removal> = [] }
+
+// A limit on what one learner can make the server store. She may go on trying after it.
+const max_earlier_tries = 99
+
+pub type Standing = untried | trying | helped | unaided
+
+pub fn Standing.is_solved(self) -> Bool { self is :helped | :unaided }
+
+pub fn standing_of(progress: Progress?) -> Standing {
+  claim (result is :unaided)
+    == (progress is some(it) and it.latest.mistake is none and it.removals.is_empty())
+
+  some(work) = progress else return :untried
+  if not work.is_solved() { return :trying }
+  if work.removals.is_empty() { :unaided } else { :helped }
+}
+
+pub fn Progress.is_solved(self) -> Bool { @latest.mistake is none }
+
+pub fn Progress.tries(self) -> List<Try> { @earlier + [@latest] }
+
+pub fn Progress.removed_lines(self) -> List<Text> { @removals.map(removal => removal.line) }
+
+// Each wrong try earns one removal, and she can't save them up.
+pub fn Progress.has_earned_help(self) -> Bool {
+  not @is_solved() and @removals.last()?.after_try != @latest.number
+}
+
+// Returns the progress after one more try. Checking the same program again changes nothing, so a
+// second tab or an impatient click doesn't count against her.
+pub fn with_try(
+  progress: Progress?,
+  program: List<Text>,
+  mistake: Mistake?,
+  at: Moment,
+) -> Progress {
+  var work = progress else return Progress { latest: Try { number: 1, program, mistake, at } }
+  if work.latest.program == program { return work }
+  if work.earlier.size < max_earlier_tries { work.earlier.push(work.latest) }
+  work.latest = Try { number: work.latest.number + 1, program, mistake, at }
+  work
+}
