@@ -5,6 +5,9 @@ import calls
 import server/backend { Staff, User }
 import server/private_rows
 import ../share/solution { Solution }
+import ./feedback { Mistake }
+import ./pile { Pile }
+import ./progress { Progress }
 import ./roles { Role }
 import ./state { Puzzle, State }
 
@@ -23,7 +26,9 @@ fn no_such_puzzle() -> calls.CallError {
   calls.not_found("That puzzle isn't here. A mentor may have hidden or deleted it.")
 }
 
+// ## Mentors
 // The server only makes a Staff for a mentor.
+
 pub fn puzzle_with_answer(db: State, _mentor: Staff, id: Str) -> (Puzzle, Solution) {
   puzzle = db.puzzles.get(id) else fail no_such_puzzle()
   (puzzle, read_answer(db, id))
@@ -32,4 +37,56 @@ pub fn puzzle_with_answer(db: State, _mentor: Staff, id: Str) -> (Puzzle, Soluti
 fn read_answer(db: State, puzzle_id: Str) -> Solution {
   stored = db.answers.get(puzzle_id) else panic("every puzzle has an answer")
   stored.read(private_rows.read_as(state.mentors)) else panic("answers belong to the mentors")
+}
+
+// ## Learners
+
+pub fn own_work(db: State, user: User, puzzle_id: Str) -> Progress? {
+  claim if result is not none { db.work.row((puzzle_id, user.id))?.owner == user.id }
+
+  stored = try db.work.get((puzzle_id, user.id))
+  stored.read(private_rows.read_as(user.id))
+}
+
+// An answer that can be asked these three questions, and can't be read.
+pub check SealedAnswer { answer: Solution, seed: Text }
+
+pub fn SealedAnswer.deal(self, removed: [Text]) -> Pile { pile.deal(@answer, removed, @seed) }
+
+pub fn SealedAnswer.find_mistake(self, program: [Text]) -> Mistake? {
+  feedback.find_mistake(@answer, program)
+}
+
+pub fn SealedAnswer.next_decoy(self, removed: [Text], program: [Text]) -> Text? {
+  pile.next_decoy(@answer, removed, program)
+}
+
+pub fn puzzle_to_solve(db: State, user: User, id: Str) -> (Puzzle, SealedAnswer) {
+  claim if succeeds { db.puzzles.row(id)?.is_published == true or is_mentor(user) }
+
+  puzzle = db.puzzles.get(id) else fail no_such_puzzle()
+  if not may_see(user, puzzle) { fail no_such_puzzle() }
+  (puzzle, SealedAnswer { answer: read_answer(db, id), seed: "{id} {user.id}" })
+}
+
+// For a try or a request for help, which count toward the learner's result.
+pub fn puzzle_in_progress(db: State, user: User, id: Str) -> (SealedAnswer, Progress?) {
+  (_, answer) = puzzle_to_solve(db, user, id)
+  if is_mentor(user) {
+    fail calls.forbidden("Mentors can see the answers, so their tries don't count.")
+  }
+
+  work = own_work(db, user, id)
+  if work?.is_solved() == true { fail calls.invalid("You've already solved this puzzle.") }
+  (answer, work)
+}
+
+// For a check that isn't saved. A learner could otherwise find the answer without using any tries.
+pub fn puzzle_to_try_out(db: State, user: User, id: Str) -> SealedAnswer {
+  (_, answer) = puzzle_to_solve(db, user, id)
+  if not is_mentor(user) and own_work(db, user, id)?.is_solved() != true {
+    fail calls.forbidden("Solve this puzzle first. Then you can try other orders.")
+  }
+
+  answer
 }

@@ -18,7 +18,12 @@ import ./routes
 import ./state { database }
 
 // Only these can look inside a saved answer, or a learner's work.
-claim never uses private_rows.read_as except [access.puzzle_with_answer, state.State.rules]
+claim never uses private_rows.read_as except [
+  access.puzzle_with_answer,
+  access.puzzle_to_solve,
+  access.own_work,
+  state.State.rules,
+]
 
 fn main() {
   system.private_file_modes()  // so that this machine's other users can't read what it saves

@@ -12,8 +12,10 @@ pub data Stack { key line: Text, copies: Int }
 // `needed` is the number of lines in a correct program.
 pub data Pile { stacks: List<Stack>, needed: Int }
 
+pub fn Pile.size(self) -> Int { @stacks.sum(stack => stack.copies) }
+
 pub fn Pile.can_make(self, program: [Text]) -> Bool {
-  program.size <= @stacks.sum(stack => stack.copies)
+  program.size <= @size()
     and program.all(
       line => @stacks.any(it => it.line == line and it.copies >= copies(program, line))
     )

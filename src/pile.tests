@@ -47,5 +47,5 @@ test "help removes the decoys one by one, and every correct program can still be
   }
 
   expect next_decoy(answer, removed, texts(words)) is none
-  expect deal(answer, removed, "ann").stacks.sum(stack => stack.copies) == answer.steps.size
+  expect deal(answer, removed, "ann").size() == answer.steps.size
 }
