@@ -1,0 +1,40 @@
+// Small pieces that both learners' and mentors' screens use.
+import icons { Icon }
+import ../../src/progress { Standing }
+import ./program { rows }
+
+pub table label_of(standing: Standing) -> Str {
+  :untried => "Not started"
+  :trying  => "Still trying"
+  :helped  => "Solved with help"
+  :unaided => "Solved unaided"
+}
+
+pub view StandingBadge(standing: Standing) {
+  <span
+    class="badge"
+    class.success={standing is :unaided}
+    class.primary={standing is :helped}
+    class.warning={standing is :trying}
+  >
+    if standing is :unaided { <Icon name={icons.star}/> }
+    if standing is :helped { <Icon name={icons.check}/> }
+    {label_of(standing)}
+  </span>
+}
+
+// A program to read. `marked` is the position of a line to point out.
+pub view Listing(lines: [Text], marked: Int? = none) {
+  <ol class="listing">
+    for row in rows(lines) {
+      <li class.marked={marked == row.at}>
+        <span class="line-number" aria-hidden="true">"{row.at + 1}"</span>
+        <span class="line" style.padding-inline-start="{min(row.depth, 4) * 2}ch">{row.line}</span>
+      </li>
+    }
+  </ol>
+}
+
+pub view BackLink(href: Href, children: view()) {
+  <a class="back" href={href}><Icon name={icons.arrow_left}/>children()</a>
+}

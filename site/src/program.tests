@@ -1,0 +1,26 @@
+import ../../src/pile { Stack }
+
+test "a removed decoy leaves the program, and a needed copy of it stays" {
+  pile = Pile {
+    stacks: [Stack { line: "hop", copies: 1 }, Stack { line: "rest", copies: 1 }],
+    needed: 2,
+  }
+
+  expect limited_to(["skip", "hop", "rest", "hop"], pile) == ["hop", "rest"]
+}
+
+test "blocks are indented, and a stray end does no harm" {
+  program: List<Text> = [
+    "end", "repeat:", "if wet:", "dry", "Otherwise:", "endure", "End if", "end",
+  ]
+  expect rows(program).map(row => row.depth) == [0, 0, 1, 2, 1, 2, 1, 0]
+}
+
+test "a hint stands until the learner has done something about it" {
+  misplaced = Verdict { program: ["a", "c", "b"], hint: Hint.misplaced(1) }
+  expect standing_hint(misplaced, ["a", "c"]) == Hint.misplaced(1)
+  expect standing_hint(misplaced, ["b", "c", "a"]) is none
+  missing = Verdict { program: ["a"], hint: Hint.missing("a") }
+  expect standing_hint(missing, ["b", "a"]) == Hint.missing("a")
+  expect standing_hint(missing, ["a", "a"]) is none
+}

@@ -1,0 +1,120 @@
+// One puzzle, as a learner sees it. A mentor can try it here too.
+import icons { Icon }
+import widgets/dialog
+import ../../src/account
+import ../../src/practice { Board, Verdict }
+import ./layout { Shell }
+import ./parts { BackLink, Listing, StandingBadge }
+import ./workbench { Workbench }
+
+view SolveScreen(id: Text) at "/puzzles/{id}" in Shell {
+  live me = await Server.account.me()
+  live board = await Server.practice.board(id)
+  live cards = await Server.practice.list()
+  live next_id =
+    @cards.first_where(card => card.id != id and card.standing is :untried | :trying)?.id
+  var is_practicing = false
+
+  <title>{@board.title}</title>
+  <BackLink href="/">"All puzzles"</BackLink>
+  <header>
+    <hgroup><h1>{@board.title}</h1><p class="task">{@board.task}</p></hgroup>
+    if @board.tries > 0 {
+      <p class="row standing">
+        <span class="muted">{@board.tries.with_noun("try", "tries")}</span>
+        <StandingBadge standing={@board.standing}/>
+      </p>
+    }
+  </header>
+  if @me.is_mentor {
+    <Practice id={id} board={@board}>
+      "This is what a learner sees. Your tries aren't saved."
+    </Practice>
+  } else if @board.standing is :untried | :trying {
+    <Workbench
+      pile={@board.pile}
+      verdict={@board.latest}
+      removed={@board.removed}
+      on.check={await Server.practice.check(id, value)}
+    >
+      <HelpButton id={id} board={@board}/>
+    </Workbench>
+  } else if @is_practicing {
+    <Practice id={id} board={@board}>
+      "This is just for practice, so your result won't change."
+    </Practice>
+  } else {
+    <Solved board={@board} next_id={@next_id} on.practice={@is_practicing = true}/>
+  }
+}
+
+view HelpButton(id: Text, board: Board) {
+  // The first removal costs her "unaided", so it's the only one that she's asked about.
+  fn is_sure() -> Bool {
+    not board.removed.is_empty()
+      or await dialog.confirm(
+        "Remove a decoy?",
+        detail: "One line that isn't needed will go. When you finish, the puzzle will count as solved with help.",
+        accept: "Remove it",
+        decline: "Keep trying",
+      )
+  }
+
+  if board.tries > 0 and board.help is not :no_decoys_left {
+    <button
+      disabled={board.help is not :ready}
+      on.click={if await is_sure() { await Server.practice.remove_decoy(id) }}
+    >
+      <Icon name={icons.life_buoy}/>
+      if board.help is :ready { "Remove a decoy" } else { "Try again for more help" }
+    </button>
+  }
+}
+
+// The server judges these programs, but doesn't save them.
+view Practice(id: Text, board: Board, children: view()) {
+  var verdict: Verdict? = none
+
+  <p class="alert">children()</p>
+  <Workbench
+    pile={board.pile}
+    verdict={@verdict}
+    removed={board.removed}
+    on.check={@verdict = await Server.practice.try_out(id, value)}
+  />
+}
+
+view Solved(board: Board, next_id: Text?, on.practice) {
+  <div class="solved card">
+    <div class="stack">
+      <span class="medal">
+        <Icon name={if board.standing is :unaided { icons.star } else { icons.check }}/>
+      </span>
+      <h2 tabindex="-1" autofocus>
+        if board.standing is :unaided { "You solved it unaided!" } else { "You solved it!" }
+      </h2>
+      <p class="muted summary">
+        if board.tries == 1 {
+          "You got it on your first try"
+        } else {
+          "It took {board.tries} tries"
+        }
+        if not board.removed.is_empty() {
+          ", with {board.removed.size.with_noun("decoy", "decoys")} removed"
+        }
+        "."
+      </p>
+      <div class="row">
+        if next_id is some(next) {
+          <a class="button primary" href="/puzzles/{next}">
+            "Next puzzle"<Icon name={icons.arrow_right}/>
+          </a>
+        } else {
+          <a class="button primary" href="/">"Back to the puzzles"</a>
+        }
+        <button on.click={on.practice()}>"Practice again"</button>
+      </div>
+    </div>
+    <Listing lines={board.latest?.program else []}/>
+  </div>
+}

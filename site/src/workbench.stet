@@ -1,0 +1,191 @@
+// Where a learner picks lines from the pile, and puts them in order.
+import icons { Icon }
+import extra/sortable { Sortable }
+import ../../src/feedback { Hint }
+import ../../src/pile { Pile, Stack }
+import ../../src/practice { Verdict }
+import ./program { copies, limited_to, Row, rows, standing_hint }
+
+// `verdict` is for the program that was last checked, which is also the one to start from.
+// `children` go beside the button that checks.
+pub view Workbench(
+  pile: Pile,
+  verdict: Verdict?,
+  removed: [Text],
+  on.check: List<Text>,
+  children: view(),
+) {
+  var picked: List<Text> = verdict?.program else []
+  live lines = limited_to(@picked, pile)
+  live hint = if verdict is some(it) { standing_hint(it, @lines) } else { none }
+
+  fn move(from: Int, to: Int) {
+    if not (0 <= from < @lines.size and 0 <= to < @lines.size) { return }
+    var moved = copy @lines
+    moved.insert(to, moved.remove(from))
+    @picked = moved
+  }
+
+  fn put_back(id: Str) {
+    @picked = rows(@lines).filter(row => row.id != id).map(row => row.line)
+  }
+
+  <div class="workbench">
+    <section aria-label="Lines to pick from">
+      <header>
+        <h2>"Lines to pick from"</h2>
+        <p class="decoy-count">{decoy_count(pile)}</p>
+      </header>
+      <ul class="pile">
+        for stack in pile.stacks {
+          <StackButton
+            stack={stack}
+            left={stack.copies - copies(@lines, stack.line)}
+            is_missing={@hint is some(:missing(line)) and line == stack.line}
+            on.pick={@picked = @lines + [stack.line]}
+          />
+        }
+      </ul>
+      if not removed.is_empty() {
+        <ul class="removed" aria-label="Removed decoys">
+          for at, line in removed key at {
+            <li><del class="line">{line}</del><small>"Decoy removed"</small></li>
+          }
+        </ul>
+      }
+    </section>
+    <section aria-label="Your program">
+      <header>
+        <h2>"Your program"</h2>
+        <p class="line-count">"{@lines.size} of {pile.needed} lines"</p>
+      </header>
+      <div class="sheet">
+        <Sortable
+          items={rows(@lines)}
+          id={row => row.id}
+          name={row => row.line}
+          label="Lines in your program"
+          tabindex="-1"
+          on.move={move(value.from.index, value.to.index)}
+        >
+          view row(row) {
+            <ProgramRow
+              row={row}
+              is_last={row.at == @lines.size - 1}
+              is_misplaced={@hint is some(:misplaced(at)) and at == row.at}
+              on.move={move(row.at, row.at + value)}
+              on.put_back={put_back(row.id)}
+            />
+          }
+        </Sortable>
+        if @lines.size < pile.needed {
+          <p class="slot">
+            if @lines.is_empty() {
+              "Pick the line that you think comes first."
+            } else {
+              "Pick the next line."
+            }
+          </p>
+        }
+      </div>
+      <div role="status">
+        if verdict is some(it) { <VerdictMessage verdict={it} lines={@lines}/> }
+      </div>
+      <footer class="row">
+        <button
+          class="primary"
+          disabled={@lines.is_empty() or verdict?.program == @lines}
+          on.click={await on.check(@lines)}
+        >
+          <Icon name={icons.check}/>
+          "Check my program"
+        </button>
+        children()
+        <button class="ghost end" disabled={@lines.is_empty()} on.click={@picked = []}>
+          "Start over"
+        </button>
+      </footer>
+    </section>
+  </div>
+}
+
+fn decoy_count(pile: Pile) -> Text {
+  match pile.stacks.sum(stack => stack.copies) - pile.needed {
+    0 => "You need them all"
+    1 => "1 is a decoy"
+    count => "{count} are decoys"
+  }
+}
+
+// A line that's used up keeps its place, so that the others don't jump from under the pointer.
+view StackButton(stack: Stack, left: Int, is_missing: Bool, on.pick) {
+  <li>
+    <button
+      class="plain tile"
+      class.pointed-out={is_missing}
+      aria-label="Pick {stack.line}"
+      aria-disabled={left == 0}
+      on.click={if left > 0 { on.pick() }}
+    >
+      <span class="line">{stack.line}</span>
+      if is_missing { <span class="badge warning">"Missing"</span> }
+      if stack.copies > 1 and left > 0 { <span class="badge">"{left} left"</span> }
+      <Icon name={if left == 0 { icons.check } else { icons.plus }}/>
+    </button>
+  </li>
+}
+
+// `on.move` gets -1 for up, and 1 for down. The arrows stay focusable at the ends of the program.
+view ProgramRow(row: Row, is_last: Bool, is_misplaced: Bool, on.move: Int, on.put_back) {
+  live name = "line {row.at + 1}, {row.line}"
+
+  <div class="placed" class.pointed-out={is_misplaced}>
+    <span class="line-number">"{row.at + 1}"</span>
+    <span class="line" style.padding-inline-start="{min(row.depth, 4) * 2}ch">{row.line}</span>
+    <button
+      class="ghost icon small"
+      aria-label="Move up {@name}"
+      aria-disabled={row.at == 0}
+      on.click={on.move(-1)}
+    >
+      <Icon name={icons.arrow_up}/>
+    </button>
+    <button
+      class="ghost icon small"
+      aria-label="Move down {@name}"
+      aria-disabled={is_last}
+      on.click={on.move(1)}
+    >
+      <Icon name={icons.arrow_down}/>
+    </button>
+    <button class="ghost icon small" aria-label="Put back {@name}" on.click={on.put_back()}>
+      <Icon name={icons.x}/>
+    </button>
+  </div>
+}
+
+view VerdictMessage(verdict: Verdict, lines: [Text]) {
+  match verdict.hint {
+    none => if verdict.program == lines { <p class="alert success">"That order works!"</p> }
+    some(hint) => if standing_hint(verdict, lines) is none {
+      <p class="muted">"Last try: {what_is_wrong(hint, verdict.program)}"</p>
+    } else {
+      <p class="alert warning">"Not yet. {what_is_wrong(hint, verdict.program)} {advice(hint)}"</p>
+    }
+  }
+}
+
+fn what_is_wrong(hint: Hint, checked: [Text]) -> Text {
+  match hint {
+    :misplaced(at) => "“{checked[at]}” can't be line {at + 1}."
+    :missing(line) if checked.has(line) => "Another “{line}” is needed."
+    :missing(line) => "“{line}” is missing."
+  }
+}
+
+fn advice(hint: Hint) -> Str {
+  match hint {
+    :misplaced(_) => "It may belong further down, or not at all."
+    :missing(_) => "Where could it go?"
+  }
+}

@@ -1,0 +1,103 @@
+// A learner solves puzzles through the page.
+import test_tabs { BrowserTab, css }
+import server/scenarios { becomes_true, wait }
+import ./account { joined, signed_in }
+import ./main { play }
+import ./practice { ask_for_help, check_each, correct, poured_early, salted }
+import ./puzzles { published }
+
+with scenarios, test_tabs
+
+pub fn pick(tab: BrowserTab, lines: [Text]) {
+  for line in lines { tab.click("Pick {line}") }
+}
+
+fn program(tab: BrowserTab) -> List<Text> { tab.texts(css(".placed .line")) }
+
+fn pointed_out(tab: BrowserTab) -> List<Text> { tab.texts(css(".pointed-out .line")) }
+
+test "a learner follows the pointers, and solves a puzzle unaided" {
+  play(() => {
+    tab = joined("ann").open_tab("/puzzles/{published()}")
+    expect tab.is_visible("2 are decoys") and tab.is_disabled("Check my program")
+    expect not tab.is_visible("Remove a decoy")
+    pick(tab, ["bag in cup", "fill kettle", "pour"])
+    expect tab.is_visible("3 of 4 lines")
+    tab.click("Check my program")
+    expect tab.is_visible("Not yet. “boil kettle” is missing. Where could it go?")
+    expect pointed_out(tab) == ["boil kettle"]
+
+    pick(tab, ["boil kettle"])
+    expect pointed_out(tab).is_empty() and tab.is_visible("Last try: “boil kettle” is missing.")
+    tab.click("Check my program")
+    expect pointed_out(tab) == ["pour"] and tab.has_text(css("main"), "“pour” can't be line 3.")
+    tab.reload()
+    expect program(tab) == poured_early and tab.is_visible("2 tries")
+
+    tab.click("Move down line 3, pour")
+    tab.click("Move up line 2, fill kettle")
+    tab.click("Check my program")
+    expect tab.is_visible("You solved it unaided!") and tab.is_visible("It took 3 tries.")
+    expect tab.texts(css(".listing .line")) == ["fill kettle", "bag in cup", "boil kettle", "pour"]
+  })
+}
+
+test "a learner puts a line back, and starts over" {
+  play(() => {
+    tab = joined("ann").open_tab("/puzzles/{published()}")
+    pick(tab, ["freeze", "pour", "add salt"])
+    tab.click("Put back line 2, pour")
+    expect program(tab) == ["freeze", "add salt"]
+    tab.click("Start over")
+    expect program(tab).is_empty() and tab.is_visible("0 of 4 lines")
+  })
+}
+
+test "a learner is warned what help costs, and practice doesn't win it back" {
+  play(() => {
+    tab = joined("ann").open_tab("/puzzles/{published()}")
+    pick(tab, salted)
+    tab.click("Check my program")
+    tab.click("Remove a decoy")
+    tab.click("Keep trying")
+    expect program(tab) == salted
+    tab.click("Remove a decoy")
+    tab.click("Remove it")
+    expect program(tab) == correct and tab.texts(css(".removed .line")) == ["add salt"]
+    expect tab.is_visible("1 is a decoy") and tab.is_disabled("Try again for more help")
+
+    tab.click("Check my program")
+    expect tab.is_visible("It took 2 tries, with 1 decoy removed.")
+    tab.click("Practice again")
+    pick(tab, correct)
+    tab.click("Check my program")
+    expect tab.is_visible("That order works!")
+    expect tab.is_visible("Solved with help") and tab.is_visible("2 tries")
+  })
+}
+
+test "one decoy is removed, whatever the network does" {
+  play(() => {
+    (id, ann) = (published(), joined("ann"))
+    check_each(ann, id, [salted])
+    tab = ann.open_tab("/puzzles/{id}")
+    tab.click("Remove a decoy")
+    tab.set_network(each(:lost_request(1), :lost_reply(1), :repeat(5s)))
+    tab.click("Remove it")
+    wait(45s)
+    expect tab.texts(css(".removed .line")) == ["add salt"]
+    expect not tab.has_text(css("body"), "Have another try")
+  })
+}
+
+test "an open puzzle follows help from another device, and goes if a mentor hides it" {
+  play(() => {
+    (id, ann) = (published(), joined("ann"))
+    check_each(ann, id, [salted])
+    tab = ann.open_tab("/puzzles/{id}")
+    ask_for_help(ann, id)
+    expect becomes_true(15s, () => program(tab) == correct)
+    signed_in("admin").send(Server.puzzles.set_published(id, false))
+    expect becomes_true(15s, () => tab.has_text(css("body"), "A mentor may have hidden"))
+  })
+}
