@@ -20,3 +20,9 @@
 .sign-in-again > .row { order: -1 }
 .sign-in-again::backdrop { background: var(--background) }
 fieldset[name=code] { display: contents }
+
+/* The colors of a learner's standing on a puzzle. */
+.is-untried { --mark: var(--accent); --soft: var(--secondary); --ink: var(--muted-foreground) }
+.is-trying { --mark: var(--warning-mark); --soft: var(--warning-soft); --ink: var(--warning) }
+.is-helped { --mark: var(--chart-1); --soft: var(--selected); --ink: var(--primary-text) }
+.is-unaided { --mark: var(--success-mark); --soft: var(--success-soft); --ink: var(--success) }

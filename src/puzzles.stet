@@ -3,6 +3,7 @@ import calls { Edit, Seen }
 import server/backend { Staff, Tx }
 import ../share/puzzle_form { PuzzleForm, solution_of, Title }
 import ./access
+import ./samples
 import ./state { Puzzle, State }
 
 // A puzzle with its answer, as a mentor sees it.
@@ -29,6 +30,14 @@ export mutation add(_: Staff, edit db: State, edit tx: Tx, form: PuzzleForm) -> 
     solution_of(form.lines, form.decoys),
   )
   id
+}
+
+// Publishes the sample puzzles. It's only for an empty club, so two mentors can't both add them.
+export mutation add_samples(_: Staff, edit db: State, edit tx: Tx) {
+  if db.puzzles.size() > 0 { fail calls.invalid("The club already has puzzles.") }
+  for (puzzle, answer) in samples.all() {
+    db.put_puzzle(tx.new_id(), Puzzle { ..puzzle, is_published: true }, answer)
+  }
 }
 
 export mutation update(

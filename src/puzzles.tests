@@ -87,3 +87,13 @@ test "a copy has the same answer, and starts hidden" with scenarios {
     expect made.form == PuzzleForm { ..tea_form(), title: "Tea (copy)" } and not made.is_published
   })
 }
+
+test "only a mentor can add the samples, and only once" with scenarios {
+  play(() => {
+    (ann, admin) = (joined("ann"), signed_in("admin"))
+    expect ann.send(Server.puzzles.add_samples()) fails e and e.kind is :forbidden
+    admin.send(Server.puzzles.add_samples())
+    expect admin.send(Server.puzzles.add_samples()) fails e and e.kind is :invalid
+    expect titles(ann).size == 6 and titles(ann)[0] == "A cup of tea"
+  })
+}

@@ -101,3 +101,26 @@ test "an open puzzle follows help from another device, and goes if a mentor hide
     expect becomes_true(15s, () => tab.has_text(css("body"), "A mentor may have hidden"))
   })
 }
+
+test "the first screen shows how far a learner has got, and where to go next" {
+  play(() => {
+    (ids, ann) = (List.filled_by(5, _ => published()), joined("ann"))
+    check_each(ann, ids[1], [salted, poured_early])
+    check_each(ann, ids[2], [salted])
+    ask_for_help(ann, ids[2])
+    for id in ids[2..] { check_each(ann, id, [correct]) }
+    check_each(joined("bo"), ids[0], [correct])
+
+    tab = ann.open_tab("/")
+    expect tab.is_visible("You've solved 3 of 5 puzzles, and 2 unaided.")
+    expect tab.texts(css(".cards .badge"))
+      == ["Not started", "Still trying", "Solved with help", "Solved unaided", "Solved unaided"]
+    expect tab.texts(css(".cards small")) == ["2 tries", "2 tries", "1 try", "1 try"]
+    tab.click("Keep going")
+    expect tab.address() == "/puzzles/{ids[1]}"
+    tab.click("Move down line 3, pour")
+    tab.click("Check my program")
+    tab.click("Next puzzle")
+    expect tab.address() == "/puzzles/{ids[0]}" and program(tab).is_empty()
+  })
+}
