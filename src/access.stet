@@ -3,6 +3,7 @@
 
 import calls
 import server/backend { Staff, User }
+import server/members
 import server/private_rows
 import ../share/solution { Solution }
 import ./feedback { Mistake }
@@ -13,6 +14,10 @@ import ./state { Puzzle, State }
 
 // An admin is a mentor too.
 pub fn is_mentor(user: User) -> Bool { user.role >= Role.mentor.rank() }
+
+pub fn is_active_learner(member: members.Member) -> Bool {
+  member.role < Role.mentor.rank() and not member.invited and not member.disabled
+}
 
 fn may_see(user: User, puzzle: Puzzle) -> Bool { puzzle.is_published or is_mentor(user) }
 
@@ -32,6 +37,17 @@ fn no_such_puzzle() -> calls.CallError {
 pub fn puzzle_with_answer(db: State, _mentor: Staff, id: Str) -> (Puzzle, Solution) {
   puzzle = db.puzzles.get(id) else fail no_such_puzzle()
   (puzzle, read_answer(db, id))
+}
+
+// By learner id.
+pub fn everyones_work(db: State, _mentor: Staff, puzzle_id: Str) -> Map<Text, Progress> {
+  var found = Map<Text, Progress>()
+  for stored in db.work.all().under(puzzle_id).values() {
+    found[stored.owner] =
+      stored.read(private_rows.read_as(stored.owner)) else panic("that's its owner")
+  }
+
+  found
 }
 
 fn read_answer(db: State, puzzle_id: Str) -> Solution {

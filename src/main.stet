@@ -20,6 +20,7 @@ import ./state { database }
 // Only these can look inside a saved answer, or a learner's work.
 claim never uses private_rows.read_as except [
   access.puzzle_with_answer,
+  access.everyones_work,
   access.puzzle_to_solve,
   access.own_work,
   state.State.rules,

@@ -7,6 +7,7 @@ import ./people
 import ./practice
 import ./puzzles
 import ./reset
+import ./results
 import ./state { database }
 
 pub fn config() -> http.Config {
@@ -22,6 +23,7 @@ pub fn add(edit router: backend.Router) {
   practice.add_routes(edit router)
   puzzles.add_routes(edit router)
   reset.add_routes(edit router)
+  results.add_routes(edit router)
   backend.add_sign_out(edit router, database)
   router.background(() => account_mail.send_codes(database))
   router.background(() => account_mail.send_links(database))

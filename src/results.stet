@@ -1,0 +1,119 @@
+// How the learners are getting on. Every export here is for mentors only.
+import calls
+import fields
+import server/backend { Staff }
+import ./access
+import ./account
+import ./common_mistakes { CommonMistake, Slip }
+import ./feedback { Hint }
+import ./progress { Progress, Standing, standing_of }
+import ./state { database, State }
+
+// How many learners have each standing on a puzzle.
+pub data Tally { unaided: Int, helped: Int, trying: Int }
+
+pub Tally is fields.Fields
+
+fn Tally.of(everyones_work: [Progress]) -> Tally {
+  standings = everyones_work.map(work => standing_of(work))
+  Tally {
+    unaided: standings.count(it => it is :unaided),
+    helped: standings.count(it => it is :helped),
+    trying: standings.count(it => it is :trying),
+  }
+}
+
+// ## Every puzzle
+
+pub data PuzzleSummary { id: Text, number: Int, title: Text, is_published: Bool, tally: Tally }
+
+pub PuzzleSummary is fields.Fields
+
+export query overview(mentor: Staff, db: State) -> List<PuzzleSummary> {
+  var summaries = List<PuzzleSummary>()
+  for at, (id, puzzle) in access.puzzles(db, backend.User.of_staff(mentor)) {
+    tally = Tally.of(access.everyones_work(db, mentor, id).values())
+    summaries.push(PuzzleSummary {
+      id,
+      number: at + 1,
+      title: puzzle.title,
+      is_published: puzzle.is_published,
+      tally,
+    })
+  }
+
+  summaries
+}
+
+// ## One puzzle
+
+pub data LearnerResult {
+  id: Text,
+  name: Text,
+  email: Text,
+  standing: Standing,
+  tries: Int,
+  decoys_removed: Int,
+  last_try: Moment?,
+}
+
+pub LearnerResult is fields.Fields
+
+pub data Results { tally: Tally, learners: List<LearnerResult>, mistakes: List<CommonMistake> }
+
+// Someone who has left, or has become a mentor, is still listed under the puzzles that she tried.
+export query of_puzzle(mentor: Staff, id: Text) -> Results {
+  db = database.state()
+  (_, answer) = access.puzzle_with_answer(db, mentor, id)
+  everyones_work = access.everyones_work(db, mentor, id)
+  listed = database.members()
+    .list().items
+    .filter(it => access.is_active_learner(it) or everyones_work.has(it.id))
+  Results {
+    tally: Tally.of(everyones_work.values()),
+    learners: listed.map(member => {
+      work: Progress? = everyones_work.get(member.id)
+      LearnerResult {
+        id: member.id,
+        name: account.name_of(db, member.id),
+        email: member.name,
+        standing: standing_of(work),
+        tries: work?.latest.number else 0,
+        decoys_removed: work?.removals.size else 0,
+        last_try: work?.latest.at,
+      }
+    }),
+    mistakes: common_mistakes.ranked(answer, everyones_work.values()),
+  }
+}
+
+// ## One learner's tries
+
+// `removed` is the decoy that she then asked to have removed, if she did.
+pub data PastTry {
+  key number: Int,
+  at: Moment,
+  program: List<Text>,
+  hint: Hint?,
+  slip: Slip?,
+  removed: Text?,
+}
+
+pub data History { name: Text, standing: Standing, tries: List<PastTry> }
+
+export query history(mentor: Staff, db: State, id: Text, learner_id: Text) -> History {
+  (_, answer) = access.puzzle_with_answer(db, mentor, id)
+  everyones_work = access.everyones_work(db, mentor, id)
+  work = everyones_work.get(learner_id)
+    else fail calls.not_found("That learner hasn't tried this puzzle.")
+  tries = work.tries().map(attempt => PastTry {
+    number: attempt.number,
+    at: attempt.at,
+    program: attempt.program,
+    hint: attempt.mistake?.hint(),
+    slip: common_mistakes.slip_in(answer, attempt),
+    removed: work.removals.first_where(it => it.after_try == attempt.number)?.line,
+  })
+
+  History { name: account.name_of(db, learner_id), standing: standing_of(work), tries }
+}
