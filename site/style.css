@@ -26,3 +26,12 @@ fieldset[name=code] { display: contents }
 .is-trying { --mark: var(--warning-mark); --soft: var(--warning-soft); --ink: var(--warning) }
 .is-helped { --mark: var(--chart-1); --soft: var(--selected); --ink: var(--primary-text) }
 .is-unaided { --mark: var(--success-mark); --soft: var(--success-soft); --ink: var(--success) }
+
+/* A main column, with a panel beside it that stays in view. */
+.with-aside { display: grid; grid-template-columns: minmax(0, 3fr) minmax(0, 2fr); gap: 2rem; align-items: start }
+.with-aside > aside { position: sticky; top: 4.5rem }
+
+@media (max-width: 58rem) {
+  .with-aside { grid-template-columns: minmax(0, 1fr) }
+  .with-aside > aside { position: static }
+}

@@ -1,0 +1,112 @@
+// Where a mentor writes a puzzle, or changes one.
+import drafts
+import editing { Draft }
+import router
+import ../../share/puzzle_form { PuzzleForm }
+import ../../src/puzzles
+import ./accepted_orders { AcceptedOrders }
+import ./layout { Field, Shell }
+import ./line_editor { add_line, DecoyEditor, LineEditor }
+import ./parts { BackLink }
+import ../../src/results
+
+view NewPuzzleScreen() at "/puzzles/new" in Shell {
+  // Asking for this keeps a learner from filling in a form that would be refused.
+  live _puzzles = await Server.results.overview()
+  var draft = Draft<PuzzleForm>.blank().preset((edit blank) => {
+    for id in 0..3 { add_line(edit blank, id) }
+  })
+
+  <title>"New puzzle"</title>
+  <BackLink href="/">"All puzzles"</BackLink>
+  <h1>"New puzzle"</h1>
+  <form
+    edits={edit @draft}
+    key={0}
+    on.submit={
+      id = await Server.puzzles.add(form)
+      form.reset()
+      router.push("/puzzles/{id}/results")
+    }
+  >
+    <PuzzleFields draft={edit @draft} is_locked={false}/>
+    <drafts.Autosave name="new puzzle"/>
+    <footer>
+      <button class="primary">"Save"</button>
+      <button
+        type="button"
+        on.click={
+          form.reset()
+          router.push("/")
+        }
+      >
+        "Cancel"
+      </button>
+      <small class="muted">"Learners won't see it until you publish it."</small>
+    </footer>
+  </form>
+}
+
+view EditPuzzleScreen(id: Text) at "/puzzles/{id}/edit" in Shell {
+  live puzzle = await Server.puzzles.get(id)
+  var draft = Draft.of(@puzzle.form)
+
+  <title>"Edit {@puzzle.form.title}"</title>
+  <BackLink href="/puzzles/{id}/results">{@puzzle.form.title}</BackLink>
+  <h1>"Edit the puzzle"</h1>
+  <form
+    edits={edit @draft}
+    key={id}
+    on.submit={
+      await Server.puzzles.update(id, form)
+      router.push("/puzzles/{id}/results")
+    }
+  >
+    // If a learner tries it while its lines are being changed, they stay open, so that the mentor
+    // doesn't lose that work. The server then explains why it can't be saved.
+    <PuzzleFields
+      draft={edit @draft}
+      is_locked={
+        @puzzle.has_been_tried
+          and @draft.lines.value() == @puzzle.form.lines
+          and @draft.decoys.value() == @puzzle.form.decoys
+      }
+    />
+    <drafts.Autosave name="puzzle {id}"/>
+    <footer>
+      <button class="primary">"Save"</button>
+      <button
+        type="button"
+        on.click={
+          form.reset()
+          router.push("/puzzles/{id}/results")
+        }
+      >
+        "Cancel"
+      </button>
+    </footer>
+  </form>
+}
+
+view PuzzleFields(edit draft: Draft<PuzzleForm>, is_locked: Bool) {
+  <div class="with-aside">
+    <div class="stack fields">
+      <Field label="Title" value={edit @draft.title} required autocomplete="off"/>
+      <div>
+        <label>
+          "What should the program do?"
+          <textarea value={edit @draft.task} required></textarea>
+        </label>
+      </div>
+      if is_locked {
+        <p class="alert">
+          "A learner has tried this puzzle, so its lines can't change. To correct them, make a copy and hide this one."
+        </p>
+      } else {
+        <LineEditor draft={edit @draft}/>
+        <DecoyEditor draft={edit @draft}/>
+      }
+    </div>
+    <AcceptedOrders lines={@draft.lines.value()}/>
+  </div>
+}
