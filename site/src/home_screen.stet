@@ -3,13 +3,14 @@ import icons { Icon }
 import ../../src/account
 import ../../src/practice { Card }
 import ./layout { Shell }
+import ./mentor_home { MentorHome }
 import ./parts { StandingBadge }
 
 view HomeScreen() at "/" in Shell {
   live me = await Server.account.me()
   live cards = await Server.practice.list()
 
-  <LearnerHome name={@me.name} cards={@cards}/>
+  if @me.is_mentor { <MentorHome/> } else { <LearnerHome name={@me.name} cards={@cards}/> }
 }
 
 view LearnerHome(name: Str, cards: [Card]) {

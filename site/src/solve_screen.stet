@@ -16,7 +16,11 @@ view SolveScreen(id: Text) at "/puzzles/{id}" in Shell {
   var is_practicing = false
 
   <title>{@board.title}</title>
-  <BackLink href="/">"All puzzles"</BackLink>
+  if @me.is_mentor {
+    <BackLink href="/puzzles/{id}/results">"Results and answer"</BackLink>
+  } else {
+    <BackLink href="/">"All puzzles"</BackLink>
+  }
   <header>
     <hgroup><h1>{@board.title}</h1><p class="task">{@board.task}</p></hgroup>
     if @board.tries > 0 {

@@ -1,0 +1,106 @@
+// A mentor looks after the club's puzzles through the page.
+import test_tabs { BrowserTab, css }
+import server/scenarios { becomes_true }
+import ./account { joined, signed_in }
+import ./main { play }
+import ./practice { check_each, correct, salted }
+import ./puzzles { published }
+import ./results { busy_club }
+
+with scenarios, test_tabs
+
+// Counts from 1, as CSS does.
+fn table_column(tab: BrowserTab, number: Int) -> List<Text> {
+  tab.texts(css("tbody tr > :nth-child({number})"))
+}
+
+test "the list counts each puzzle's results" {
+  play(() => {
+    _ = busy_club()
+    tab = signed_in("admin").open_tab("/")
+    expect table_column(tab, 3) == ["2", "1"]
+    expect table_column(tab, 4) == ["1", "0"] and table_column(tab, 5) == ["1", "0"]
+    expect tab.count(css("tbody tr:first-child .tally span")) == 3
+    expect tab.attribute(css("tbody tr:first-child .tally .is-unaided"), "style")
+        ?.contains("flex-grow: 2")
+      == true
+  })
+}
+
+test "a puzzle's screen says who was unaided, and ranks the mistakes" {
+  play(() => {
+    tab = signed_in("admin").open_tab("/puzzles/{busy_club()}/results")
+    expect tab.texts(css(".figures dt"))
+      == ["Solved unaided", "Solved with help", "Still trying", "Not started"]
+    expect tab.texts(css(".figures dd")) == ["2", "1", "1", "1"]
+    expect table_column(tab, 1) == ["ann", "eve", "bo", "cy", "di"]
+    expect table_column(tab, 2)
+      == ["Solved unaided", "Solved unaided", "Solved with help", "Still trying", "Not started"]
+    expect table_column(tab, 3) == ["2", "1", "3", "4", "0"]
+    expect table_column(tab, 4) == ["0", "0", "1", "0", "0"]
+
+    expect tab.texts(css(".mistakes p"))[..2]
+      == ["Put pour before boil kettle", "Used the decoy freeze"]
+    expect tab.texts(css(".mistakes p"))[2..].sorted()
+      == ["Left out bag in cup", "Used the decoy add salt"]
+    expect tab.texts(css(".mistakes small"))[..3]
+      == ["3 of 4 learners, 3 times", "1 of 4 learners, 2 times", "1 of 4 learners, 1 time"]
+    expect tab.attribute(css(".mistakes li:first-child .bar span"), "style")?.contains("75%")
+      == true
+  })
+}
+
+test "a mentor reads one learner's tries, and the puzzle's answer" {
+  play(() => {
+    tab = signed_in("admin").open_tab("/puzzles/{busy_club()}/results")
+    tab.click("See bo's tries")
+    expect tab.texts(css(".attempt p")) == [
+      "Used the decoy add salt",
+      "Asked for help, which removed add salt",
+      "Put pour before boil kettle",
+      "Correct",
+    ]
+    expect tab.texts(css(".attempt .marked .line")) == ["add salt", "pour"]
+    tab.click("Close")
+    tab.click("Answer")
+    expect tab.texts(css(".answer .badge")) == ["after 1", "after 2, 3"]
+    expect tab.texts(css(".decoys li")) == ["freeze", "add salt"]
+  })
+}
+
+test "the results follow the learners as they work, and Delete goes at the first try" {
+  play(() => {
+    (id, ann) = (published(), joined("ann"))
+    tab = signed_in("admin").open_tab("/puzzles/{id}/results")
+    expect tab.is_visible("Nobody has made a mistake yet.") and tab.is_visible("Delete")
+    check_each(ann, id, [salted, correct])
+    expect becomes_true(15s, () => table_column(tab, 2) == ["Solved unaided"])
+    expect not tab.is_visible("Delete")
+  })
+}
+
+test "a mentor adds the samples, and then tries, hides, copies and deletes one" {
+  play(() => {
+    (tab, ann) = (signed_in("admin").open_tab("/"), joined("ann"))
+    tab.click("Add the sample puzzles")
+    tab.click("Fetch the gem")
+    tab.click("Try it")
+    for _ in 0..4 { tab.click("Pick step forward") }
+    expect tab.is_visible("1 left")
+    tab.click("Check my program")
+    expect tab.has_text(css("main"), "“pick up the gem” is missing.")
+    tab.back()
+    tab.click("Hide")
+    expect ann.send(Server.practice.list()).size == 5
+
+    tab.click("Make a copy")
+    expect tab.value("Title") == "Fetch the gem (copy)"
+    tab.click("Cancel")
+    tab.click("Publish")
+    expect ann.send(Server.practice.list()).size == 6
+    tab.click("Delete")
+    tab.click("Delete it")
+    expect tab.address() == "/" and table_column(tab, 2).size == 6
+    expect table_column(tab, 2)[3] == "Fetch the gem Hidden"
+  })
+}
