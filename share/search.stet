@@ -107,9 +107,12 @@ fn add_endings(
   limit: Size,
   edit found: List<List<Text>>,
 ) {
+  decreases answer.steps.size - start.size
+
   if possible.is_empty() or found.size >= limit { return }
-  if start.size == answer.steps.size { return found.push(start) }
+  if start.size >= answer.steps.size { return found.push(start) }
   for line in Set.of(answer.steps.map(step => step.text)) {
+    // allow(deep-input): there's one level for each step, and at most 16 steps.
     add_endings(answer, copy start + [line], advance(answer, possible, line), limit, edit found)
   }
 }

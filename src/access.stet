@@ -61,7 +61,7 @@ pub fn own_work(db: State, user: User, puzzle_id: Str) -> Progress? {
   claim if result is not none { db.work.row((puzzle_id, user.id))?.owner == user.id }
 
   stored = try db.work.get((puzzle_id, user.id))
-  stored.read(private_rows.read_as(user.id))
+  stored.read(private_rows.read_as(user.id)) else panic("work is saved under its owner's id")
 }
 
 // An answer that can be asked these three questions, and can't be read.

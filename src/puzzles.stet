@@ -24,11 +24,8 @@ export query get(mentor: Staff, db: State, id: Text) -> FullPuzzle { full_puzzle
 // A new puzzle is hidden, so that the mentor can try it first. Returns its id.
 export mutation add(_: Staff, edit db: State, edit tx: Tx, form: PuzzleForm) -> Text {
   id = tx.new_id()
-  db.put_puzzle(
-    id,
-    Puzzle { title: form.title, task: form.task },
-    solution_of(form.lines, form.decoys),
-  )
+  answer = solution_of(form.lines, form.decoys)
+  db.add_puzzle(id, Puzzle { title: form.title, task: form.task }, answer)
   id
 }
 
@@ -36,7 +33,7 @@ export mutation add(_: Staff, edit db: State, edit tx: Tx, form: PuzzleForm) -> 
 export mutation add_samples(_: Staff, edit db: State, edit tx: Tx) {
   if db.puzzles.size() > 0 { fail calls.invalid("The club already has puzzles.") }
   for (puzzle, answer) in samples.all() {
-    db.put_puzzle(tx.new_id(), Puzzle { ..puzzle, is_published: true }, answer)
+    db.add_puzzle(tx.new_id(), Puzzle { ..puzzle, is_published: true }, answer)
   }
 }
 
@@ -65,7 +62,7 @@ export mutation duplicate(mentor: Staff, edit db: State, edit tx: Tx, id: Text) 
   (original, answer) = access.puzzle_with_answer(db, mentor, id)
   title = Title.of("{original.title} (copy)") else original.title
   copy_id = tx.new_id()
-  db.put_puzzle(copy_id, Puzzle { title, task: original.task }, answer)
+  db.add_puzzle(copy_id, Puzzle { title, task: original.task }, answer)
   copy_id
 }
 

@@ -60,7 +60,7 @@ test "a puzzle that has been tried keeps its answer" {
   })
 }
 
-test "only a learner can change her work, and nobody can erase it" {
+test "only a learner can change her work, and none is erased" {
   expect may_go(none, wrong_try(none))
   expect not is_allowed(each("bo", "mo"), db => put_work(edit db, "ann", wrong_try(none)))
   expect not is_allowed("mo", db => put_work(edit db, "mo", wrong_try(none)))

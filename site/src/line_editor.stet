@@ -31,7 +31,7 @@ fn remove_line(edit draft: Draft<PuzzleForm>, id: Int) {
   for at in 0..draft.lines.size {
     awaited = awaited_ids(draft, at)
     if awaited.has(id) {
-      draft.lines[at].after.set(Set.of(awaited + inherited).keys().filter(it => it != id))
+      draft.lines[at].after.set(Set.of(awaited + copy inherited).keys().filter(it => it != id))
     }
   }
 }

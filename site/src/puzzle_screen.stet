@@ -114,6 +114,6 @@ view AnswerPanel(puzzle: PuzzleForm) {
         for decoy in puzzle.decoys key decoy.id { <li class="line">{decoy.text}</li> }
       </ul>
     </div>
-    <AcceptedOrders lines={puzzle.lines}/>
+    <AcceptedOrders lines={copy puzzle.lines}/>
   </div>
 }

@@ -1,0 +1,88 @@
+// The rules about saved data. They're checked after every change, and if one is broken, nothing is
+// saved. Each that has a `proved require` is also proved for every mutation.
+part of state
+
+pub State is saved_state.Stored {
+  keeps_members = true
+  keeps_jobs = true
+  staff_role = Role.mentor.rank()  // The lowest rank for an export that takes `Staff`.
+
+  fn rules(before: State, after: State, edit tx: saved_state.Tx) {
+    State { names, puzzles, answers, work } = after
+    is_mentor = tx.role >= Role.mentor.rank()
+
+    only_own_name = names.all_changes(before.names, (member_id, _, _) => member_id == tx.user_id)
+    tx.guard_rule("only a mentor can set someone else's name", only_own_name or is_mentor)
+
+    same_puzzles = puzzles.all_changes(before.puzzles, (_, _, _) => false)
+      and answers.all_changes(before.answers, (_, _, _) => false)
+    kept_puzzles = tx.keeps_rule("only a mentor can change a puzzle", same_puzzles or is_mentor)
+    proved require kept_puzzles
+
+    only_untried = answers.all_changes(before.answers, (id, old_row, _) => {
+      old_row is none or not after.has_been_tried(id)
+    })
+
+    kept_answers = tx.keeps_rule("a puzzle that has been tried keeps its answer", only_untried)
+    proved require kept_answers
+
+    only_own_work = work.all_changes(before.work, ((_, learner_id), _, row) => {
+      learner_id == tx.user_id and row?.owner == learner_id and not is_mentor
+    })
+
+    kept_owners =
+      tx.keeps_rule("only a learner can change her work, and none is erased", only_own_work)
+    proved require kept_owners
+
+    only_forward = work.all_changes(before.work, (_, was, now) => goes_on(opened(was), opened(now)))
+    kept_help = tx.keeps_rule("help is never forgotten, and a result is final", only_forward)
+    proved require kept_help
+
+    only_decoys = work.all_changes(before.work, ((id, _), was, now) => {
+      opened(answers.get(id)) is some(answer)
+        and removes_only_decoys(answer, opened(was), opened(now))
+    })
+
+    kept_needed_lines = tx.keeps_rule("help never removes a needed line", only_decoys)
+    proved require kept_needed_lines
+
+    only_fair = work.all_changes(before.work, ((id, _), was, now) => {
+      opened(answers.get(id)) is some(answer) and is_fairly_judged(answer, opened(was), opened(now))
+    })
+
+    kept_verdicts = tx.keeps_rule("a try solves the puzzle just when it's correct", only_fair)
+    proved require kept_verdicts
+  }
+
+  fn invariants(before: State, after: State, edit checks: saved_state.Checks) {
+    State { puzzles, answers, .. } = after
+    are_paired = puzzles.all_changes(
+      before.puzzles,
+      (id, _, _) => puzzles.has(id) == answers.has(id),
+    ) and answers.all_changes(before.answers, (id, _, _) => puzzles.has(id) == answers.has(id))
+    checks.guard_rule("a puzzle and its answer are saved together", are_paired)
+  }
+}
+
+// Lets the rules look inside any row. The claim in main.stet keeps other code from calling it.
+fn opened<T: Copy>(row: Private<T>?) -> T? {
+  stored = try row
+  stored.read(private_rows.read_as(stored.owner))
+}
+
+fn goes_on(old_work: Progress?, new_work: Progress?) -> Bool {
+  was = old_work else return true
+  now = new_work else return false
+  not was.is_solved() and now.removals.starts_with(was.removals)
+}
+
+// A proof starts from any rows at all, so this says that good ones stay good. New ones start good.
+fn removes_only_decoys(answer: Solution, was: Progress?, now: Progress?) -> Bool {
+  pile.are_all_decoys(answer, now?.removed_lines() else [])
+    or not pile.are_all_decoys(answer, was?.removed_lines() else [])
+}
+
+fn is_fairly_judged(answer: Solution, was: Progress?, new_work: Progress?) -> Bool {
+  now = new_work else return true
+  now.latest == was?.latest or now.is_solved() == search.accepts(answer, now.latest.program)
+}
