@@ -1,17 +1,24 @@
+import calls { Edit }
 import server/access_test { Customer }
 import server/scenarios { anonymous }
 import server/two_worlds
+import ../share/puzzle_form { PuzzleForm, tea_form }
+import ../share/solution { Solution, Step }
 import ./account { joined, signed_in }
 import ./main { play }
 import ./people { invited }
+import ./practice { ask_for_help, check_each, correct, salted }
+import ./puzzles { published }
 
 // This fails if a user can see or change what's another's, or use what's only for staff. It finds
 // each export by itself. What the app is meant to share is listed here.
 test "each route keeps users apart" with scenarios {
   set_time_limit(5m)
-  access_test.run(play, set_up_users, [
+  access_test.run(with_two_puzzles, set_up_users, [
     :shared("/_calls/account/join"),
     :shared("/_calls/reset/*"),
+    :shared_input("/_calls/practice/*", "id"),  // Every learner has the same puzzles.
+    :untested("/_calls/puzzles/add_samples"),   // It needs an empty club, so puzzles.tests has it.
   ])
 }
 
@@ -30,11 +37,68 @@ test "only staff can tell what a member's email address is" with scenarios {
   })
 }
 
+test "a learner can't tell that a hidden puzzle exists" with scenarios {
+  set_time_limit(5m)
+  two_worlds.run(play, worlds => {
+    (_, admin, ann) = (published(), signed_in("admin"), joined("ann"))
+    _ = worlds.secretly(owner: admin, outsiders: [ann, anonymous()], () => {
+      admin.post_call(Server.puzzles.add(tea_form()))
+    })
+  })
+}
+
+// The two puzzles have the same lines, and her try gets the same pointer in each. But in one,
+// "pour" is too early, and in the other it's a decoy. Further tries and help are meant to tell her
+// more.
+test "a learner can't tell what the constraints or the decoys are" with scenarios {
+  set_time_limit(5m)
+  other_answer = Solution {
+    steps: ["add salt", "boil kettle", "freeze", "fill kettle"].map(text => Step { text }),
+    decoys: ["bag in cup", "pour"],
+  }
+
+  other = PuzzleForm.of(tea_form().title, tea_form().task, other_answer)
+  two_worlds.run(
+    play,
+    worlds => {
+      (id, admin, ann) = (published(), signed_in("admin"), joined("ann"))
+      _ = worlds.secretly_either(
+        owner: admin,
+        outsiders: [copy ann, anonymous()],
+        () => admin.post_call(Server.puzzles.update(id, Edit.of(tea_form(), tea_form()))),
+        () => admin.post_call(Server.puzzles.update(id, Edit.of(tea_form(), other))),
+      )
+      check_each(ann, id, [correct.reversed()])
+    },
+    except: ["POST /_calls/practice/check", "POST /_calls/practice/remove_decoy"],
+  )
+}
+
+test "a learner can't tell what another has tried, or whether she had help" with scenarios {
+  set_time_limit(5m)
+  two_worlds.run(play, worlds => {
+    (id, ann, bo) = (published(), joined("ann"), joined("bo"))
+    check_each(bo, id, [salted])
+    _ = worlds.secretly(owner: ann, outsiders: [bo, anonymous()], () => {
+      check_each(ann, id, [salted])
+      ask_for_help(ann, id)
+      ann.post_call(Server.practice.check(id, correct))
+    })
+  })
+}
+
 // List what a lower role may use after `except`, so that a route that's added later is refused too.
 const only_for_admins = """
   /_calls/people/* except /_calls/people/list /_calls/people/invite /_calls/people/withdraw
   /_calls/people/set_disabled
   """
+
+fn with_two_puzzles(scene: fn()) {
+  play(() => {
+    _ = (published(), published())
+    scene()
+  })
+}
 
 // This is called for each of two users, on one server. If the test can't make an export work, it
 // prints a line to add here, and a release waits for that.
@@ -43,6 +107,12 @@ fn set_up_users(name: Str) -> Customer {
   expect signed_out.post("/_calls/sign_out", "").status() == 204
   ((clerk, _), (leaver, leaver_id)) =
     (invited("clerk-{name}", :mentor), invited("left-{name}", :mentor))
+  _ = admin.send(Server.puzzles.add(PuzzleForm { ..tea_form(), title: "Hidden" }))
+  ids = user.send(Server.practice.list()).map(card => card.id)
+  (solved_id, unsolved_id) = (ids[0], ids[1])
+  check_each(user, solved_id, [correct])
+  _ = user.send(Server.practice.try_out(solved_id, correct))
+  check_each(user, unsolved_id, [salted])
   Customer {
     people: [user],
     staff: [copy admin, copy clerk],  // They may see every user's data.
