@@ -104,3 +104,20 @@ test "a mentor adds the samples, and then tries, hides, copies and deletes one" 
     expect table_column(tab, 2)[3] == "Fetch the gem Hidden"
   })
 }
+
+test "the progress screen has each learner's standing on each published puzzle" {
+  play(() => {
+    (id, admin) = (busy_club(), signed_in("admin"))
+    tab = admin.open_tab("/")
+    tab.click("Progress")
+    expect table_column(tab, 1) == ["ann", "bo", "cy", "di", "eve"]
+    expect table_column(tab, 3) == ["1", "0", "0", "1", "1"]
+    expect table_column(tab, 4) == ["0", "1", "0", "0", "0"]
+    expect table_column(tab, 5) == ["0", "0", "1", "0", "0"]
+    expect tab.texts(css(".square.is-unaided")) == ["1", "2", "1"]
+
+    admin.send(Server.puzzles.set_published(id, false))
+    expect becomes_true(15s, () => table_column(tab, 3) == ["0", "0", "0", "1", "0"])
+    expect tab.count(css(".square")) == 5
+  })
+}

@@ -1,7 +1,7 @@
 // How the learners are getting on. Every export here is for mentors only.
 import calls
 import fields
-import server/backend { Staff }
+import server/backend { Staff, User }
 import ./access
 import ./account
 import ./common_mistakes { CommonMistake, Slip }
@@ -9,13 +9,12 @@ import ./feedback { Hint }
 import ./progress { Progress, Standing, standing_of }
 import ./state { database, State }
 
-// How many learners have each standing on a puzzle.
+// How many learners have each standing on a puzzle, or how many puzzles for a learner.
 pub data Tally { unaided: Int, helped: Int, trying: Int }
 
 pub Tally is fields.Fields
 
-fn Tally.of(everyones_work: [Progress]) -> Tally {
-  standings = everyones_work.map(work => standing_of(work))
+fn Tally.of(standings: [Standing]) -> Tally {
   Tally {
     unaided: standings.count(it => it is :unaided),
     helped: standings.count(it => it is :helped),
@@ -31,8 +30,8 @@ pub PuzzleSummary is fields.Fields
 
 export query overview(mentor: Staff, db: State) -> List<PuzzleSummary> {
   var summaries = List<PuzzleSummary>()
-  for at, (id, puzzle) in access.puzzles(db, backend.User.of_staff(mentor)) {
-    tally = Tally.of(access.everyones_work(db, mentor, id).values())
+  for at, (id, puzzle) in access.puzzles(db, User.of_staff(mentor)) {
+    tally = Tally.of(access.everyones_work(db, mentor, id).map((_, work) => standing_of(work)))
     summaries.push(PuzzleSummary {
       id,
       number: at + 1,
@@ -70,7 +69,7 @@ export query of_puzzle(mentor: Staff, id: Text) -> Results {
     .list().items
     .filter(it => access.is_active_learner(it) or everyones_work.has(it.id))
   Results {
-    tally: Tally.of(everyones_work.values()),
+    tally: Tally.of(everyones_work.map((_, work) => standing_of(work))),
     learners: listed.map(member => {
       work: Progress? = everyones_work.get(member.id)
       LearnerResult {
@@ -116,4 +115,38 @@ export query history(mentor: Staff, db: State, id: Text, learner_id: Text) -> Hi
   })
 
   History { name: account.name_of(db, learner_id), standing: standing_of(work), tries }
+}
+
+// ## Every learner
+
+// `number` is the one that learners see on the puzzle's card.
+pub data Mark { key puzzle_id: Text, number: Int, title: Text, standing: Standing }
+
+pub Mark is fields.Fields
+
+pub data LearnerProgress { id: Text, name: Text, tally: Tally, marks: List<Mark> }
+
+pub LearnerProgress is fields.Fields
+
+// This covers the published puzzles.
+export query by_learner(mentor: Staff) -> List<LearnerProgress> {
+  db = database.state()
+  learners = database.members().list().items.filter(access.is_active_learner)
+  var marks = Map.of(learners, learner => (learner.id, List<Mark>()))
+  for at, (puzzle_id, puzzle) in access.puzzles(db, User.of_staff(mentor))
+      .filter(it => it.1.is_published) {
+    everyones_work = access.everyones_work(db, mentor, puzzle_id)
+    for learner in learners {
+      standing = standing_of(everyones_work.get(learner.id))
+      marks.get_or_insert(learner.id, [])
+        .push(Mark { puzzle_id, number: at + 1, title: puzzle.title, standing })
+    }
+  }
+
+  marks.map((id, hers) => LearnerProgress {
+    id,
+    name: account.name_of(db, id),
+    tally: Tally.of(hers.map(mark => mark.standing)),
+    marks: hers,
+  })
 }

@@ -53,6 +53,7 @@ test "a learner or a visitor can't see anyone's results" with scenarios {
       (anonymous(), calls.CallErrorKind.signed_out),
     ] {
       expect caller.send(Server.results.overview()) fails e and e.kind == kind
+      expect caller.send(Server.results.by_learner()) fails e and e.kind == kind
       expect caller.send(Server.results.of_puzzle(id)) fails e and e.kind == kind
       expect caller.send(Server.results.history(id, ann_id)) fails e and e.kind == kind
     }

@@ -6,6 +6,7 @@ import ./account_screen
 import ./editor_screens
 import ./home_screen
 import ./people_screen
+import ./progress_screen
 import ./puzzle_screen
 import ./reset_screens
 import ./sign_in { SignInForm }

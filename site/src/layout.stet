@@ -3,6 +3,7 @@ import avatar { Avatar }
 import icons { Icon }
 import router
 import widgets/dialog
+import widgets/tooltips
 import ../../src/account
 import ./sign_in { SignInAgain }
 
@@ -24,7 +25,6 @@ pub view VisitorLayout(children: view()) in Layout { <main class="flow narrow">c
 // Goes around the screens that need an account.
 pub view Shell(children: view()) in Layout {
   live me = await Server.account.me()
-  live section = Text(router.segments().first() else "puzzles")
 
   // Shows what the rest of the club has done meanwhile.
   task live { await Server.follow_changes() }
@@ -32,18 +32,7 @@ pub view Shell(children: view()) in Layout {
   <div class="shell">
     <header>
       <a class="brand" href="/"><Icon name={icons.puzzle}/>"Scrambled"</a>
-      <nav>
-        <a href="/" aria-current={if @section == "puzzles" { "page" }}>
-          <Icon name={icons.list_ordered}/>
-          "Puzzles"
-        </a>
-        if @me.is_mentor {
-          <a href="/people" aria-current={if @section == "people" { "page" }}>
-            <Icon name={icons.users}/>
-            "People"
-          </a>
-        }
-      </nav>
+      if @me.is_mentor { <MentorNav/> }
       <div class="row">
         <a class="account" href="/account" aria-label="Your account">
           <Avatar name={@me.name}/>
@@ -55,6 +44,23 @@ pub view Shell(children: view()) in Layout {
     <main class="flow">children()</main>
   </div>
   <dialog.ConfirmDialog/>
+  <tooltips.Tooltips/>
+}
+
+view MentorNav() {
+  live section = Text(router.segments().first() else "puzzles")
+
+  <nav>
+    <a href="/" aria-current={if @section == "puzzles" { "page" }}>
+      <Icon name={icons.list_ordered}/>"Puzzles"
+    </a>
+    <a href="/progress" aria-current={if @section == "progress" { "page" }}>
+      <Icon name={icons.trending_up}/>"Progress"
+    </a>
+    <a href="/people" aria-current={if @section == "people" { "page" }}>
+      <Icon name={icons.users}/>"People"
+    </a>
+  </nav>
 }
 
 // An input and its label. If what's typed is refused, Stet puts the reason after the label, inside
