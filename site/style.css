@@ -8,10 +8,12 @@
   --tint: color-mix(in oklab, var(--primary) 8%, var(--background));
 }
 
+h1 { overflow-wrap: anywhere }
+
 /* A line of a program, wherever it's shown. */
 .line { font-family: var(--font-mono, ui-monospace, monospace); font-size: 0.925rem; overflow-wrap: anywhere }
 .line-number { flex: none; min-width: 2ch; color: var(--muted-foreground); font-size: 0.8rem; font-variant-numeric: tabular-nums; text-align: end }
-.task { max-width: 44rem; white-space: pre-line; overflow-wrap: anywhere }
+.task { max-width: 44rem; margin-top: 0.3rem; color: var(--foreground); white-space: pre-line; overflow-wrap: anywhere }
 
 .sign-in { width: 100%; max-width: 24rem; margin-inline: auto }
 .signed-out { visibility: hidden }

@@ -26,6 +26,10 @@ pub fn puzzles(db: State, user: User) -> List<(Text, Puzzle)> {
   db.puzzles.all().to_list().filter(((_, puzzle)) => may_see(user, puzzle))
 }
 
+pub fn published_puzzles(db: State) -> List<(Text, Puzzle)> {
+  db.puzzles.all().to_list().filter(((_, puzzle)) => puzzle.is_published)
+}
+
 // A hidden puzzle gets the same refusal as one that doesn't exist.
 fn no_such_puzzle() -> calls.CallError {
   calls.not_found("That puzzle isn't here. A mentor may have hidden or deleted it.")

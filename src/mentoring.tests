@@ -40,7 +40,7 @@ test "a puzzle's screen says who was unaided, and ranks the mistakes" {
     expect table_column(tab, 4) == ["0", "0", "1", "0", "0"]
 
     expect tab.texts(css(".mistakes p"))[..2]
-      == ["Put pour before boil kettle", "Used the decoy freeze"]
+      == ["Placed pour before boil kettle", "Used the decoy freeze"]
     expect tab.texts(css(".mistakes p"))[2..].sorted()
       == ["Left out bag in cup", "Used the decoy add salt"]
     expect tab.texts(css(".mistakes small"))[..3]
@@ -57,7 +57,7 @@ test "a mentor reads one learner's tries, and the puzzle's answer" {
     expect tab.texts(css(".attempt p")) == [
       "Used the decoy add salt",
       "Asked for help, which removed add salt",
-      "Put pour before boil kettle",
+      "Placed pour before boil kettle",
       "Correct",
     ]
     expect tab.texts(css(".attempt .marked .line")) == ["add salt", "pour"]
@@ -101,7 +101,8 @@ test "a mentor adds the samples, and then tries, hides, copies and deletes one" 
     tab.click("Delete")
     tab.click("Delete it")
     expect tab.address() == "/" and table_column(tab, 2).size == 6
-    expect table_column(tab, 2)[3] == "Fetch the gem Hidden"
+    expect table_column(tab, 2)[5] == "Fetch the gem Hidden"
+    expect table_column(tab, 1) == ["1", "2", "3", "4", "5", ""]
   })
 }
 

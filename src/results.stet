@@ -24,24 +24,19 @@ fn Tally.of(standings: [Standing]) -> Tally {
 
 // ## Every puzzle
 
-pub data PuzzleSummary { id: Text, number: Int, title: Text, is_published: Bool, tally: Tally }
+// `number` is the one that learners see on its card, so a hidden puzzle has none.
+pub data PuzzleSummary { id: Text, number: Int?, title: Text, tally: Tally }
 
 pub PuzzleSummary is fields.Fields
 
 export query overview(mentor: Staff, db: State) -> List<PuzzleSummary> {
-  var summaries = List<PuzzleSummary>()
-  for at, (id, puzzle) in access.puzzles(db, User.of_staff(mentor)) {
-    tally = Tally.of(access.everyones_work(db, mentor, id).map((_, work) => standing_of(work)))
-    summaries.push(PuzzleSummary {
-      id,
-      number: at + 1,
-      title: puzzle.title,
-      is_published: puzzle.is_published,
-      tally,
-    })
-  }
-
-  summaries
+  published_ids = access.published_puzzles(db).map(((id, _)) => id)
+  access.puzzles(db, User.of_staff(mentor)).map(((id, puzzle)) => PuzzleSummary {
+    id,
+    number: published_ids.find(id).map(at => at + 1),
+    title: puzzle.title,
+    tally: Tally.of(access.everyones_work(db, mentor, id).map((_, work) => standing_of(work))),
+  })
 }
 
 // ## One puzzle
@@ -119,7 +114,6 @@ export query history(mentor: Staff, db: State, id: Text, learner_id: Text) -> Hi
 
 // ## Every learner
 
-// `number` is the one that learners see on the puzzle's card.
 pub data Mark { key puzzle_id: Text, number: Int, title: Text, standing: Standing }
 
 pub Mark is fields.Fields
@@ -133,8 +127,7 @@ export query by_learner(mentor: Staff) -> List<LearnerProgress> {
   db = database.state()
   learners = database.members().list().items.filter(access.is_active_learner)
   var marks = Map.of(learners, learner => (learner.id, List<Mark>()))
-  for at, (puzzle_id, puzzle) in access.puzzles(db, User.of_staff(mentor))
-      .filter(it => it.1.is_published) {
+  for at, (puzzle_id, puzzle) in access.published_puzzles(db) {
     everyones_work = access.everyones_work(db, mentor, puzzle_id)
     for learner in learners {
       standing = standing_of(everyones_work.get(learner.id))

@@ -30,7 +30,8 @@ test "a learner follows the pointers, and solves a puzzle unaided" {
     pick(tab, ["boil kettle"])
     expect pointed_out(tab).is_empty() and tab.is_visible("Last try: “boil kettle” is missing.")
     tab.click("Check my program")
-    expect pointed_out(tab) == ["pour"] and tab.has_text(css("main"), "“pour” can't be line 3.")
+    expect pointed_out(tab) == ["pour"]
+      and tab.has_text(css("main"), "“pour” doesn't fit at line 3.")
     tab.reload()
     expect program(tab) == poured_early and tab.is_visible("2 tries")
 
@@ -112,7 +113,7 @@ test "the first screen shows how far a learner has got, and where to go next" {
     check_each(joined("bo"), ids[0], [correct])
 
     tab = ann.open_tab("/")
-    expect tab.is_visible("You've solved 3 of 5 puzzles, and 2 unaided.")
+    expect tab.is_visible("You've solved 3 of 5 puzzles, 2 of them unaided.")
     expect tab.texts(css(".cards .badge"))
       == ["Not started", "Still trying", "Solved with help", "Solved unaided", "Solved unaided"]
     expect tab.texts(css(".cards small")) == ["2 tries", "2 tries", "1 try", "1 try"]

@@ -19,8 +19,11 @@ view NewPuzzleScreen() at "/puzzles/new" in Shell {
 
   <title>"New puzzle"</title>
   <BackLink href="/">"All puzzles"</BackLink>
-  <h1>"New puzzle"</h1>
+  <header>
+    <hgroup><h1>"New puzzle"</h1><p>"Learners won't see it until you publish it."</p></hgroup>
+  </header>
   <form
+    class="editor"
     edits={edit @draft}
     key={0}
     on.submit={
@@ -42,7 +45,6 @@ view NewPuzzleScreen() at "/puzzles/new" in Shell {
       >
         "Cancel"
       </button>
-      <small class="muted">"Learners won't see it until you publish it."</small>
     </footer>
   </form>
 }
@@ -53,8 +55,9 @@ view EditPuzzleScreen(id: Text) at "/puzzles/{id}/edit" in Shell {
 
   <title>"Edit {@puzzle.form.title}"</title>
   <BackLink href="/puzzles/{id}/results">{@puzzle.form.title}</BackLink>
-  <h1>"Edit the puzzle"</h1>
+  <header><h1>"Edit the puzzle"</h1></header>
   <form
+    class="editor"
     edits={edit @draft}
     key={id}
     on.submit={
@@ -90,7 +93,7 @@ view EditPuzzleScreen(id: Text) at "/puzzles/{id}/edit" in Shell {
 
 view PuzzleFields(edit draft: Draft<PuzzleForm>, is_locked: Bool) {
   <div class="with-aside">
-    <div class="stack fields">
+    <div class="stack">
       <Field label="Title" value={edit @draft.title} required autocomplete="off"/>
       <div>
         <label>

@@ -27,7 +27,7 @@ view LearnerHome(name: Str, cards: [Card]) {
       <h1>"Hello, {name}"</h1>
       if not cards.is_empty() {
         <p>
-          "You've solved {@solved} of {cards.size.with_noun("puzzle", "puzzles")}, and {@unaided} unaided."
+          "You've solved {@solved} of {cards.size.with_noun("puzzle", "puzzles")}, {@unaided} of them unaided."
         </p>
       }
     </hgroup>

@@ -126,7 +126,7 @@ view Constraints(edit draft: Draft<PuzzleForm>, at: Int) {
     <div class="constraints" role="group" aria-label="What line {at + 1} comes after">
       <small class="muted">"Comes after"</small>
       for other, id in line_ids(@draft) if other < at or @awaited.has(id) key id {
-        <label class="toggle" class.below={other >= at} title={@draft.lines[other].text.text()}>
+        <label class="toggle" class.below={other >= at} data-tip={@draft.lines[other].text.text()}>
           <input
             type="checkbox"
             aria-label="Line {at + 1} comes after line {other + 1}"

@@ -47,7 +47,7 @@ pub view MentorHome() {
 
 view PuzzleLink(summary: PuzzleSummary) {
   <a class="row-link" href="/puzzles/{summary.id}/results">{summary.title}</a>
-  if not summary.is_published { " " <span class="badge">"Hidden"</span> }
+  if summary.number is none { " " <span class="badge">"Hidden"</span> }
 }
 
 // It repeats the figures beside it, so screen readers can skip it.

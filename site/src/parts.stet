@@ -19,6 +19,7 @@ pub view StandingBadge(standing: Standing) {
   >
     if standing is :unaided { <Icon name={icons.star}/> }
     if standing is :helped { <Icon name={icons.check}/> }
+    if standing is :trying { <Icon name={icons.ellipsis}/> }
     {label_of(standing)}
   </span>
 }

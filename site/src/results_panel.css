@@ -1,5 +1,6 @@
 .panel { --gap: 1.75rem }
 .with-aside, .tries > div { --gap: 0.9rem }
+p { margin: 0 }
 code { overflow-wrap: anywhere }
 
 .figures { display: grid; grid-template-columns: repeat(auto-fit, minmax(9.5rem, 1fr)); gap: 0.75rem; margin: 0 }

@@ -8,17 +8,17 @@ import ../../src/results { LearnerResult, PastTry, Results }
 import ./parts { label_of, Listing, StandingBadge }
 
 const columns = [
-  column("name", "Learner", also_shows: ["email"]),
-  column("standing", "Result"),
+  column("name", "Learner", cell_class: "wrap"),
+  column("standing", "Result", cell_class: "card-top"),
   column("tries", "Tries"),
-  column("decoys_removed", "Helps"),
-  column("last_try", "Last try"),
+  column("decoys_removed", "Help used"),
+  column("last_try", "Last try", cell_class: "wide-only"),
 ]
 
 pub view ResultsPanel(id: Text, found: Results) {
   var opened_id: Text? = none
   live table =
-    data_table.table(found.learners, learner => learner.id, columns, default_sort: "-standing,name")
+    data_table.table(found.learners, learner => learner.id, columns, default_sort: "-standing")
 
   <div class="stack panel">
     <dl class="figures">
@@ -59,14 +59,14 @@ view LearnerName(learner: LearnerResult, on.open) {
   if learner.tries > 0 {
     <button
       class="link"
-      title={learner.email}
+      data-tip={learner.email}
       aria-label="See {learner.name}'s tries"
       on.click={on.open()}
     >
       {learner.name}
     </button>
   } else {
-    <span title={learner.email}>{learner.name}</span>
+    <span data-tip={learner.email}>{learner.name}</span>
   }
 }
 
@@ -103,7 +103,7 @@ view SlipText(slip: Slip) {
     :used_decoy(line) => { "Used the decoy " <code>{line}</code> }
     :extra_copy(line) => { "Used " <code>{line}</code> " once too often" }
     :too_early(line, needs) => {
-      "Put " <code>{line}</code> " before " <code>{needs}</code>
+      "Placed " <code>{line}</code> " before " <code>{needs}</code>
     }
     :left_out(line) => { "Left out " <code>{line}</code> }
   }

@@ -1,6 +1,6 @@
 .solved { display: grid; grid-template-columns: repeat(auto-fit, minmax(min(19rem, 100%), 1fr)); gap: 2rem; align-items: center; padding: 2rem }
 .solved h2 { font-size: 1.6rem; outline: none }
-.medal { display: grid; place-items: center; width: 4rem; height: 4rem; border-radius: 50%; background: color-mix(in oklab, var(--success) 16%, transparent); color: var(--success) }
+.medal { display: grid; place-items: center; width: 4rem; height: 4rem; border-radius: 50%; background: var(--soft); color: var(--ink) }
 .medal :global(svg) { width: 2rem; height: 2rem }
 
 @media (prefers-reduced-motion: no-preference) {

@@ -91,7 +91,7 @@ view Practice(id: Text, board: Board, children: view()) {
 view Solved(board: Board, next_id: Text?, on.practice) {
   <div class="solved card">
     <div class="stack">
-      <span class="medal">
+      <span class="medal is-{board.standing.name}">
         <Icon name={if board.standing is :unaided { icons.star } else { icons.check }}/>
       </span>
       <h2 tabindex="-1" autofocus>

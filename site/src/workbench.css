@@ -2,6 +2,7 @@
 section { display: grid; gap: 0.75rem; min-width: 0 }
 section > header { display: flex; align-items: baseline; justify-content: space-between; gap: 1rem }
 section > header p { color: var(--muted-foreground); font-size: 0.875rem }
+section > *, [role=status] p { margin-block: 0 }
 [role=status]:empty { display: none }
 
 .pile, .removed { display: grid; gap: 0.5rem; margin: 0; padding: 0; list-style: none }
@@ -11,13 +12,13 @@ section > header p { color: var(--muted-foreground); font-size: 0.875rem }
 .tile { width: 100%; padding: 0.4rem 0.85rem; border: 1px solid var(--border); border-bottom-width: 3px; background: var(--card) }
 .tile :global(svg) { flex: none; color: var(--primary-text) }
 .tile:hover { border-color: var(--primary) }
-.tile[aria-disabled=true] { border: 1px dashed var(--border); background: none; color: var(--muted-foreground); opacity: 0.65 }
+.tile[aria-disabled=true] { border: 1px dashed var(--border); background: none; color: var(--muted-foreground) }
 .removed li { padding: 0.4rem 0.85rem; color: var(--muted-foreground) }
 
 .sheet { padding: 0.6rem; border-radius: calc(var(--radius) + 0.3rem); background: var(--tint) }
 .sheet :global(ul) { gap: 0.4rem }
 .sheet :global(li) { padding: 0 0.3rem; gap: 0; border-radius: var(--radius); background: var(--card) }
-.sheet :global(li:has(.pointed-out)), .tile.pointed-out { border-color: var(--warning); box-shadow: 0 0 0 1.5px var(--warning) }
+.sheet :global(li:has(.pointed-out)), .tile.pointed-out { border-color: var(--warning-mark); background: var(--warning-soft); box-shadow: 0 0 0 1px var(--warning-mark) }
 .placed { flex: 1; gap: 0.15rem; min-width: 0 }
 .placed .line { padding-block: 0.4rem; margin-inline-start: 0.5rem }
 .placed button { flex: none }

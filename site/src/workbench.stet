@@ -130,7 +130,7 @@ view StackButton(stack: Stack, left: Int, is_missing: Bool, on.pick) {
       <span class="line">{stack.line}</span>
       if is_missing { <span class="badge warning">"Missing"</span> }
       if stack.copies > 1 and left > 0 { <span class="badge">"{left} left"</span> }
-      <Icon name={if left == 0 { icons.check } else { icons.plus }}/>
+      if left > 0 { <Icon name={icons.plus}/> }
     </button>
   </li>
 }
@@ -177,7 +177,7 @@ view VerdictMessage(verdict: Verdict, lines: [Text]) {
 
 fn what_is_wrong(hint: Hint, checked: [Text]) -> Text {
   match hint {
-    :misplaced(at) => "“{checked[at]}” can't be line {at + 1}."
+    :misplaced(at) => "“{checked[at]}” doesn't fit at line {at + 1}."
     :missing(line) if checked.has(line) => "Another “{line}” is needed."
     :missing(line) => "“{line}” is missing."
   }

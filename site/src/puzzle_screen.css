@@ -1,0 +1,1 @@
+.answer li { align-items: baseline }
