@@ -3,7 +3,7 @@ import calls { Edit }
 import test_tabs { BrowserTab, css }
 import server/scenarios { wait }
 import ../share/puzzle_form { PuzzleForm, tea_form }
-import ./account { joined, signed_in }
+import ./account { joined, sign_in_by_form, signed_in }
 import ./main { play }
 import ./practice { check_each, salted }
 import ./puzzles { published }
@@ -117,5 +117,18 @@ test "a learner who goes to the editor's address isn't given it" {
   play(() => {
     tab = joined("ann").open_tab(each("/puzzles/new", "/puzzles/{published()}/edit"))
     expect tab.is_visible("Go to the puzzles") and not tab.is_visible("Save")
+  })
+}
+
+test "an unsaved puzzle doesn't stay on the computer after the mentor signs out" {
+  play(() => {
+    tab = signed_in("admin").open_tab("/puzzles/new")
+    write_tea(tab)
+    wait(5s)
+    tab.set_allowed(:dialogs, true)
+    tab.click("Sign out")
+    sign_in_by_form(tab, "admin", "a-password")
+    tab.visit("/puzzles/new")
+    expect tab.value("Title") == "" and not tab.screen().contains("fill kettle")
   })
 }

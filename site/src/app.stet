@@ -12,7 +12,8 @@ import ./reset_screens
 import ./solve_screen
 import ./welcome { Welcome }
 
-const config = site.Config {}
+// A club's computers are shared, so a mentor's unsaved answer mustn't stay on one for a learner.
+const config = site.Config { erase_unsent_at_sign_out: true }
 
 // This takes a screen's place if there's no such address, or if a query that the screen awaits is
 // refused.
