@@ -2,7 +2,7 @@
 import calls { Edit }
 import test_tabs { BrowserTab, css }
 import server/scenarios { wait }
-import ../share/puzzle_form { PuzzleForm, tea_form }
+import ../share/puzzle_form { ProgramLine, PuzzleForm, tea_form }
 import ./account { joined, sign_in_by_form, signed_in }
 import ./main { play }
 import ./practice { check_each, salted }
@@ -130,5 +130,16 @@ test "an unsaved puzzle doesn't stay on the computer after the mentor signs out"
     sign_in_by_form(tab, "admin", "a-password")
     tab.visit("/puzzles/new")
     expect tab.value("Title") == "" and not tab.screen().contains("fill kettle")
+  })
+}
+
+test "the editor copes with 16 lines that can go in very many orders" {
+  play(() => {
+    lines = List.filled_by(16, id => ProgramLine { id, text: if id < 14 { "hop" } else { "skip" } })
+    id = published(PuzzleForm { ..tea_form(), lines })
+    tab = signed_in("admin").open_tab("/puzzles/{id}/edit")
+    expect tab.is_visible("Over 50 orders are accepted") and tab.is_disabled("Add a line")
+    tab.click("Allow only this order")
+    expect tab.is_visible("1 order is accepted")
   })
 }
