@@ -3,7 +3,7 @@
 ## Open questions
 - **Does the pointer after a wrong try count as help?** We say no. Everyone gets it without asking, so only having a decoy removed counts. A learner can lean on the pointers, so mentors see each learner's number of tries beside "Unaided".
 - **Who may join?** Anyone who can reach the site and has an email address, as a learner. So a learner could take help in a second account, and then solve the puzzle unaided in her first. A club that minds can turn joining off in share/joining.stet, and invite each learner.
-- **May a mentor correct a puzzle that has been tried?** Only its title and its task. Changing its lines would change what the earlier results mean, and could make a removed decoy a needed line. The mentor makes a copy instead, and hides the old one.
+- **May a mentor correct a puzzle that has been tried?** Only its title and its task. Changing its lines would change what the earlier results mean, and could make a removed decoy a needed line. The mentor makes a copy instead, and hides the old one. A copy is a new puzzle, so a learner who had help with the original starts it afresh.
 
 ## Rules that must always hold
 Who may see and do what:
@@ -34,5 +34,9 @@ The rules:
 - Checking the same program twice in a row counts as one try.
 - Every try is counted, but only a learner's first 99 at a puzzle and her latest are kept.
 - A mentor's tries, and a learner's once she has solved the puzzle, are practice. They're judged, but not saved.
+- A new puzzle is hidden until a mentor publishes it. Published puzzles are numbered from the oldest, and can be done in any order.
+- The sample puzzles can only be added while the club has none.
+- Someone who is disabled or becomes a mentor is still listed under the puzzles that she tried. A mentor who is made a learner counts like any other, whatever answers she has seen.
+- Signing out erases a mentor's unsaved puzzle from that device.
 - Hiding a puzzle keeps its results, and publishing it again brings back each learner's progress.
 - Mistakes are ranked by how many learners made them, and then by how often. Each wrong try counts for the one mistake that was pointed out.
