@@ -16,8 +16,19 @@ pub fn are_in_order(steps: [Step]) -> Bool {
   every at, step in steps { step.after.all(earlier => 0 <= earlier < at) }
 }
 
+// The rules and the code both count with these two, so only their own claims would notice a slip.
+pub fn copies(lines: [Text], line: Text) -> Int {
+  claim result == lines.count_of(line)
+
+  lines.count(it => it == line)
+}
+
 // How many lines with this text a correct program has.
-pub fn Solution.copies_needed(self, text: Str) -> Int { @steps.count(step => step.text == text) }
+pub fn Solution.copies_needed(self, line: Text) -> Int {
+  claim result == @steps.map(step => step.text).count_of(line)
+
+  @steps.count(step => step.text == line)
+}
 
 // ## What's correct
 // A program is only a list of texts, so it can't tell one identical line from another. It's correct

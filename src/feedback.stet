@@ -1,6 +1,6 @@
 // Finds the one thing to point out about a wrong program.
 import ../share/search
-import ../share/solution { Solution }
+import ../share/solution { copies, Solution }
 
 // What went wrong, as a mentor is told it. `at` is a position in the program.
 pub type Mistake =
@@ -28,8 +28,6 @@ pub spec fn Hint.is_true_of(self, answer: Solution, program: [Text]) -> Bool {
     :missing(line) => copies(program, line) < answer.copies_needed(line)
   }
 }
-
-pub fn copies(lines: [Text], line: Str) -> Int { lines.count(it => it == line) }
 
 // Returns none if the program is correct.
 pub fn find_mistake(answer: Solution, program: [Text]) -> Mistake? {

@@ -3,8 +3,7 @@
 // All of this goes by a line's text. So if a decoy is identical to a needed line, removing it only
 // takes away the spare copy, whichever one the learner has picked.
 import sha256
-import ../share/solution { Solution }
-import ./feedback { copies }
+import ../share/solution { copies, Solution }
 
 // Identical lines are offered together.
 pub data Stack { key line: Text, copies: Int }
@@ -25,7 +24,7 @@ pub fn are_all_decoys(answer: Solution, removed: [Text]) -> Bool {
   removed.all(line => copies(removed, line) <= copies(answer.decoys, line))
 }
 
-fn copies_left(answer: Solution, removed: [Text], line: Str) -> Int {
+fn copies_left(answer: Solution, removed: [Text], line: Text) -> Int {
   // However much help there has been, every needed line is still there.
   claim if are_all_decoys(answer, removed) { result >= answer.copies_needed(line) }
 

@@ -16,9 +16,8 @@ const max_earlier_tries = 99
 
 pub type Standing = untried | trying | helped | unaided
 
-pub fn Standing.is_solved(self) -> Bool { self is :helped | :unaided }
-
 pub fn standing_of(progress: Progress?) -> Standing {
+  claim (result is :helped | :unaided) == (progress is some(it) and it.latest.mistake is none)
   claim (result is :unaided)
     == (progress is some(it) and it.latest.mistake is none and it.removals.is_empty())
 
@@ -31,7 +30,11 @@ pub fn Progress.is_solved(self) -> Bool { @latest.mistake is none }
 
 pub fn Progress.tries(self) -> List<Try> { @earlier + [@latest] }
 
-pub fn Progress.removed_lines(self) -> List<Text> { @removals.map(removal => removal.line) }
+pub fn Progress.removed_lines(self) -> List<Text> {
+  claim result.size == @removals.size and every at, line in result { line == @removals[at].line }
+
+  @removals.map(removal => removal.line)
+}
 
 // Each wrong try earns one removal, and she can't save them up.
 pub fn Progress.has_earned_help(self) -> Bool {

@@ -1,9 +1,8 @@
 // The program that a learner is putting together, which is just a list of lines.
+import ../../share/solution { copies }
 import ../../src/feedback { Hint }
 import ../../src/pile { Pile }
 import ../../src/practice { Verdict }
-
-pub fn copies(lines: [Text], line: Str) -> Int { lines.count(it => it == line) }
 
 // Leaves out the lines that the pile no longer has, as when a decoy has been removed.
 pub fn limited_to(program: [Text], pile: Pile) -> List<Text> {

@@ -1,10 +1,11 @@
 // Where a learner picks lines from the pile, and puts them in order.
 import icons { Icon }
 import extra/sortable { Sortable }
+import ../../share/solution { copies }
 import ../../src/feedback { Hint }
 import ../../src/pile { Pile, Stack }
 import ../../src/practice { Verdict }
-import ./program { copies, limited_to, Row, rows, standing_hint }
+import ./program { limited_to, Row, rows, standing_hint }
 
 // `verdict` is for the program that was last checked, which is also the one to start from.
 // `children` go beside the button that checks.
