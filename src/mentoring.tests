@@ -1,6 +1,6 @@
 // A mentor looks after the club's puzzles through the page.
 import test_tabs { BrowserTab, css }
-import server/scenarios { becomes_true }
+import server/scenarios { becomes_true, wait }
 import ./account { joined, signed_in }
 import ./main { play }
 import ./practice { check_each, correct, salted }
@@ -21,9 +21,10 @@ test "the list counts each puzzle's results" {
     expect table_column(tab, 3) == ["2", "1"]
     expect table_column(tab, 4) == ["1", "0"] and table_column(tab, 5) == ["1", "0"]
     expect tab.count(css("tbody tr:first-child .tally span")) == 3
-    expect tab.attribute(css("tbody tr:first-child .tally .is-unaided"), "style")
-        ?.contains("flex-grow: 2")
-      == true
+    for (standing, count) in [("unaided", 2), ("helped", 1), ("trying", 1)] {
+      style = tab.attribute(css("tbody tr:first-child .tally .is-{standing}"), "style")
+      expect style?.contains("flex-grow: {count}") == true
+    }
   })
 }
 
@@ -73,9 +74,13 @@ test "the results follow the learners as they work, and Delete goes at the first
     (id, ann) = (published(), joined("ann"))
     tab = signed_in("admin").open_tab("/puzzles/{id}/results")
     expect tab.is_visible("Nobody has made a mistake yet.") and tab.is_visible("Delete")
-    check_each(ann, id, [salted, correct])
+    expect tab.texts(css(".figures dd")) == ["0", "0", "0", "1"]
+    check_each(ann, id, [salted])
+    wait(3h)
+    check_each(ann, id, [correct])
+    wait(330s)
     expect becomes_true(15s, () => table_column(tab, 2) == ["Solved unaided"])
-    expect not tab.is_visible("Delete")
+    expect table_column(tab, 5) == ["5 minutes ago"] and not tab.is_visible("Delete")
   })
 }
 

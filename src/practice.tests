@@ -54,6 +54,7 @@ test "each wrong try earns one removal, until only needed lines are left" with s
     check_each(ann, id, [poured_early])
     ask_for_help(ann, id)
     check_each(ann, id, [["pour"]])
+    expect board_of(ann, id).help is :no_decoys_left
     expect ask_for_help(ann, id) fails e and e.message.starts_with("There are no decoys left.")
     expect board_of(ann, id).pile.stacks.map(stack => stack.line).sorted() == correct.sorted()
   })
@@ -102,6 +103,7 @@ test "a check that isn't saved is only for mentors, and those who have finished"
     expect ann.send(trying) fails e and e.kind is :forbidden
     expect anonymous().send(trying) fails e and e.kind is :signed_out
     expect admin.send(trying).hint == Hint.misplaced(2)
+    expect admin.send(Server.practice.try_out(id, ["dance"])) fails e and e.kind is :invalid
     expect check_each(admin, id, [correct]) fails e and e.kind is :forbidden
     expect board_of(admin, id).standing is :untried
   })

@@ -54,6 +54,16 @@ test "a learner puts a line back, and starts over" {
   })
 }
 
+test "a line can be moved several places by its handle" {
+  play(() => {
+    tab = joined("ann").open_tab("/puzzles/{published()}")
+    pick(tab, ["pour", "fill kettle", "boil kettle"])
+    tab.press_in("Move pour", "space")
+    for key in ["down", "down", "space"] { tab.press(key) }
+    expect program(tab) == ["fill kettle", "boil kettle", "pour"]
+  })
+}
+
 test "a learner is warned what help costs, and practice doesn't win it back" {
   play(() => {
     tab = joined("ann").open_tab("/puzzles/{published()}")
@@ -117,6 +127,10 @@ test "the first screen shows how far a learner has got, and where to go next" {
     expect tab.texts(css(".cards .badge"))
       == ["Not started", "Still trying", "Solved with help", "Solved unaided", "Solved unaided"]
     expect tab.texts(css(".cards small")) == ["2 tries", "2 tries", "1 try", "1 try"]
+    for at, standing in ["untried", "trying", "helped", "unaided", "unaided"] {
+      expect tab.count(css(".trail .is-{standing}:nth-child({at + 1})")) == 1
+    }
+
     tab.click("Keep going")
     expect tab.address() == "/puzzles/{ids[1]}"
     tab.click("Move down line 3, pour")
