@@ -81,9 +81,9 @@ test "help still counts after a restart, hiding the puzzle or solving it again" 
 
 test "asking for help in two tabs while solving in a third gives a true result" with scenarios {
   play(() => {
+    (id, ann) = (published(), joined("ann"))
+    check_each(ann, id, [salted])
     simulate(only: [], () => {
-      (id, ann) = (published(), joined("ann"))
-      check_each(ann, id, [salted])
       (asking, solving) = (Server.practice.remove_decoy(id), Server.practice.check(id, correct))
       replies =
         tasks.map_index(3, i => ann.post_call(if i == 1 { copy solving } else { copy asking }))
