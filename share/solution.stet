@@ -1,5 +1,6 @@
 // A puzzle's answer, and what it means for a program to match it. The page has this code so that
 // the editor can show a mentor what it accepts. A learner's page is never sent a Solution.
+part solution_proofs
 
 pub const min_steps = 2
 pub const max_steps = 16
@@ -52,4 +53,25 @@ pub spec fn Solution.can_begin_with(self, program: [Text]) -> Bool {
 
 pub spec fn Solution.is_solved_by(self, program: [Text]) -> Bool {
   program.size == @steps.size and @can_begin_with(program)
+}
+
+// The order that the mentor wrote is correct, so every puzzle has a solution.
+pub proof fn own_order_is_correct(answer: Solution) {
+  claim answer.is_solved_by(answer.steps.map(step => step.text))
+
+  prove answer.is_reading(answer.steps.map(step => step.text), range_list(0, answer.steps.size))
+}
+
+// So a correct program has no decoy, and no copy too many.
+pub proof fn uses_only_needed_lines(answer: Solution, program: [Text]) {
+  require answer.can_begin_with(program)
+  claim every line: Text { program.count_of(line) <= answer.copies_needed(line) }
+
+  prove every order: List<Int> {
+    every line: Text {
+      if answer.is_reading(program, order) { program.count_of(line) <= answer.copies_needed(line) }
+    }
+  } by {
+    counts_steps(answer, program, order, line)
+  }
 }

@@ -2,6 +2,8 @@
 //
 // All of this goes by a line's text. So if a decoy is identical to a needed line, removing it only
 // takes away the spare copy, whichever one the learner has picked.
+part pile_proofs
+
 import sha256
 import ../share/solution { copies, Solution }
 
@@ -13,7 +15,23 @@ pub data Pile { stacks: List<Stack>, needed: Int }
 
 pub fn Pile.size(self) -> Int { @stacks.sum(stack => stack.copies) }
 
+// How many copies of a line the learner can pick.
+pub spec fn copies_in(stacks: [Stack], line: Text) -> Int {
+  stacks.sum(stack => if stack.line == line { stack.copies } else { 0 })
+}
+
+// No stack is empty, and no two have the same line.
+pub spec fn are_tidy(stacks: [Stack]) -> Bool {
+  stacks.all_distinct(stack => stack.line) and every stack in stacks { stack.copies > 0 }
+}
+
+// The size is tested first only so that a huge program is refused quickly.
 pub fn Pile.can_make(self, program: [Text]) -> Bool {
+  claim if are_tidy(@stacks) {
+    result == every line in program { program.count_of(line) <= copies_in(@stacks, line) }
+  }
+
+  proof fits_in_size(@stacks, program)
   program.size <= @size()
     and program.all(
       line => @stacks.any(it => it.line == line and it.copies >= copies(program, line))
@@ -21,24 +39,61 @@ pub fn Pile.can_make(self, program: [Text]) -> Bool {
 }
 
 pub fn are_all_decoys(answer: Solution, removed: [Text]) -> Bool {
+  claim result == every line: Text { removed.count_of(line) <= answer.decoys.count_of(line) }
+
   removed.all(line => copies(removed, line) <= copies(answer.decoys, line))
 }
 
-fn copies_left(answer: Solution, removed: [Text], line: Text) -> Int {
-  // However much help there has been, every needed line is still there.
-  claim if are_all_decoys(answer, removed) { result >= answer.copies_needed(line) }
+pub fn deal(answer: Solution, removed: [Text], seed: Str) -> Pile {
+  claim are_tidy(result.stacks) and result.needed == answer.steps.size
+  claim every line: Text {
+    copies_in(result.stacks, line)
+      == max(0, answer.copies_needed(line) + answer.decoys.count_of(line) - removed.count_of(line))
+  }
 
-  answer.copies_needed(line) + copies(answer.decoys, line) - copies(removed, line)
+  Pile {
+    stacks: shuffled_stacks(all_lines(answer).sorted(), removed, seed),
+    needed: answer.steps.size,
+  }
 }
+
+fn all_lines(answer: Solution) -> List<Text> { answer.steps.map(step => step.text) + answer.decoys }
 
 // The order depends only on the seed and the texts, so it says nothing about the answer, and stays
 // the same as decoys go. For that reason it isn't shuffled again if it happens to be correct.
-pub fn deal(answer: Solution, removed: [Text], seed: Str) -> Pile {
-  lines = Set.of(answer.steps.map(step => step.text) + answer.decoys)
-  var stacks = lines.map(line => Stack { line, copies: copies_left(answer, removed, line) })
-  stacks.retain(stack => stack.copies > 0)
+fn shuffled_stacks(lines: [Text], removed: [Text], seed: Str) -> List<Stack> {
+  claim are_tidy(result)
+  claim every line: Text {
+    copies_in(result, line) == max(0, lines.count_of(line) - removed.count_of(line))
+  }
+
+  var stacks = List<Stack>()
+  for at, line in lines {
+    invariant are_tidy(stacks)
+    invariant every stack in stacks { lines[..at].has(stack.line) }
+    invariant every text: Text {
+      copies_in(stacks, text)
+        == if lines[..at].has(text) {
+          max(0, lines.count_of(text) - removed.count_of(text))
+        } else {
+          0
+        }
+    }
+
+    left = copies(lines, line) - copies(removed, line)
+    if left > 0 and not lines[..at].has(line) { stacks.push(Stack { line, copies: left }) }
+  }
+
   stacks.sort_by(stack => sha256.sha256("{seed}\n{stack.line}").list())
-  Pile { stacks, needed: answer.steps.size }
+  stacks
+}
+
+// However much help there has been, she can still make every correct program.
+pub proof fn stays_solvable(answer: Solution, removed: [Text], seed: Str, program: [Text]) {
+  require are_all_decoys(answer, removed) and answer.is_solved_by(program)
+  claim deal(answer, removed, seed).can_make(program)
+
+  solution.uses_only_needed_lines(answer, program)
 }
 
 // Chooses the next decoy to remove. It's most useful to lose one that the learner fell for, so
