@@ -40,3 +40,4 @@ The rules:
 - Signing out erases a mentor's unsaved puzzle from that device.
 - Hiding a puzzle keeps its results, and publishing it again brings back each learner's progress.
 - Mistakes are ranked by how many learners made them, and then by how often. Each wrong try counts for the one mistake that was pointed out.
+- Mentors read "Placed X before Y" only if, after the lines above it, no correct program gets to X without another Y first. Where identical lines leave a choice of what to put first, they read "Placed X too early".

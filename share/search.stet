@@ -10,7 +10,7 @@ import ./solution { Solution }
 // A set of steps, with one bit for each position.
 pub type Placed = u16
 
-pub fn is_placed(placed: Placed, step: Int) -> Bool { 0 <= step < 16 and placed & (1 << step) != 0 }
+fn is_placed(placed: Placed, step: Int) -> Bool { 0 <= step < 16 and placed & (1 << step) != 0 }
 
 fn with_step(placed: Placed, step: Int) -> Placed {
   require 0 <= step < 16
@@ -58,13 +58,14 @@ fn advance(answer: Solution, possible: [Placed], line: Str) -> List<Placed> {
   next.keys()
 }
 
-// The first `size` lines of a program fit, and `placed` is one set of steps that they stand for.
-pub data Fit { size: Size, placed: Placed }
+// The first `size` lines of a program fit, and `possible` has each set that they can stand for.
+pub data Fit { size: Size, possible: List<Placed> }
 
 // Finds the longest beginning of the program that has nothing wrong with it.
 pub fn fit(answer: Solution, program: [Text]) -> Fit {
   claim result.size <= program.size and answer.can_begin_with(program[..result.size])
   claim every size in result.size + 1..=program.size { not answer.can_begin_with(program[..size]) }
+  claim are_readings(answer, program[..result.size], result.possible)
 
   var possible: List<Placed> = [0]
   proof starts_with_nothing(answer)
@@ -78,19 +79,60 @@ pub fn fit(answer: Solution, program: [Text]) -> Fit {
         beginnings_fit(answer, program[..size], at + 1)
       }
 
-      return Fit { size: at, placed: possible[0] }
+      return Fit { size: at, possible }
     }
 
     possible = next
   }
 
-  Fit { size: program.size, placed: possible[0] }
+  Fit { size: program.size, possible }
 }
 
 pub fn accepts(answer: Solution, program: [Text]) -> Bool {
   claim result == answer.is_solved_by(program)
 
   program.size == answer.steps.size and fit(answer, program).size == program.size
+}
+
+// Returns the steps that can't be placed until there has been another line with this text.
+fn held_up_by(answer: Solution, placed: Placed, needs: Text) -> Placed {
+  claim are_held_up(answer, placed, needs, result)
+
+  var held: Placed = 0
+  for at, step in answer.steps {
+    invariant are_held_up(answer, placed, needs, held)
+
+    if is_placed(placed, at) { continue }
+    if step.text == needs or step.after.any(earlier => is_placed(held, earlier)) {
+      held = with_step(held, at)
+    }
+  }
+
+  held
+}
+
+// Whether each copy of `line` that's still to be placed is held up by `needs`.
+fn waits_for(answer: Solution, placed: Placed, line: Text, needs: Text) -> Bool {
+  held = held_up_by(answer, placed, needs)
+  every at, step in answer.steps {
+    step.text != line or is_placed(placed, at) or is_placed(held, at)
+  }
+}
+
+// Whether `line` has to wait for `needs`, whichever steps the lines above it are taken for.
+pub fn always_waits_for(answer: Solution, possible: [Placed], line: Text, needs: Text) -> Bool {
+  claim every above: List<Text> {
+    if result and are_readings(answer, above, possible) { answer.has_to_follow(above, line, needs) }
+  }
+
+  waits = line != needs and possible.all(placed => waits_for(answer, placed, line, needs))
+  prove every above: List<Text> {
+    if waits and are_readings(answer, above, possible) { answer.has_to_follow(above, line, needs) }
+  } by {
+    waiting_is_following(answer, above, possible, line, needs)
+  }
+
+  waits
 }
 
 // Lists up to `limit` of the programs that are accepted. Each reads differently from the others.

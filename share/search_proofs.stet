@@ -6,7 +6,7 @@ spec fn has_same_steps(placed: Placed, order: [Int]) -> Bool {
 }
 
 // Each set comes from some way to read the program, and each way to read it has its set.
-spec fn are_readings(answer: Solution, program: [Text], possible: [Placed]) -> Bool {
+pub spec fn are_readings(answer: Solution, program: [Text], possible: [Placed]) -> Bool {
   (every placed in possible {
     any order: List<Int> {
       answer.is_reading(program, order) and has_same_steps(placed, order)
@@ -97,5 +97,105 @@ proof fn advance_keeps_readings(
     if answer.is_reading(program, order) {
       answer.is_reading(program[..last], order[..last]) and order == order[..last] + [order[last]]
     }
+  }
+}
+
+// None of these steps has been placed, and each is the line `needs` or comes after one of the rest.
+spec fn are_held_up(answer: Solution, placed: Placed, needs: Text, held: Placed) -> Bool {
+  every at, step in answer.steps {
+    if is_placed(held, at) {
+      not is_placed(placed, at)
+        and (step.text == needs or any earlier in step.after { is_placed(held, earlier) })
+    }
+  }
+}
+
+// A program only gets to a step that's held up by placing `needs`, at or after position `from`.
+proof fn gets_past_hold_up(
+  answer: Solution,
+  program: [Text],
+  order: [Int],
+  from: Int,
+  at: Int,
+  placed: Placed,
+  needs: Text,
+  held: Placed,
+) {
+  decreases at
+  require 0 <= from <= program.size and 0 <= at < program.size and answer.is_reading(program, order)
+  require has_same_steps(placed, order[..from]) and are_held_up(answer, placed, needs, held)
+  require is_placed(held, order[at])
+  claim any between in from..=at { program[between] == needs }
+
+  prove at >= from
+
+  if program[at] != needs {
+    prove any before in 0..at { is_placed(held, order[before]) }
+    prove every before in 0..at {
+      if is_placed(held, order[before]) {
+        any between in from..=before { program[between] == needs }
+      }
+    } by {
+      gets_past_hold_up(answer, program, order, from, before, placed, needs, held)
+    }
+  }
+}
+
+proof fn waits_in_reading(
+  answer: Solution,
+  program: [Text],
+  order: [Int],
+  from: Int,
+  at: Int,
+  possible: [Placed],
+  needs: Text,
+) {
+  require 0 <= from <= at < program.size <= Size.max_items() and answer.is_reading(program, order)
+  require are_readings(answer, program[..from], possible) and program[at] != needs
+  require every placed in possible { waits_for(answer, placed, program[at], needs) }
+  claim program[from..at].has(needs)
+
+  prove answer.is_reading(program[..from], order[..from])
+  prove any placed in possible { has_same_steps(placed, order[..from]) }
+  prove not order[..from].has(order[at])
+  prove every placed in possible {
+    if has_same_steps(placed, order[..from]) { program[from..at].has(needs) }
+  } by {
+    gets_past_hold_up(
+      answer,
+      program,
+      order,
+      from,
+      at,
+      placed,
+      needs,
+      held_up_by(answer, placed, needs),
+    )
+  }
+}
+
+proof fn waiting_is_following(
+  answer: Solution,
+  above: [Text],
+  possible: [Placed],
+  line: Text,
+  needs: Text,
+) {
+  require are_readings(answer, above, possible) and line != needs
+  require every placed in possible { waits_for(answer, placed, line, needs) }
+  claim answer.has_to_follow(above, line, needs)
+
+  prove every program: List<Text> {
+    every order: List<Int> {
+      every at in above.size..program.size {
+        if program[..above.size] == above
+            and program[at] == line
+            and answer.is_reading(program, order) {
+          program[above.size..at].has(needs)
+        }
+      }
+    }
+  } by {
+    waits_in_reading(answer, program, order, above.size, at, possible, needs)
   }
 }

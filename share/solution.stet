@@ -55,6 +55,17 @@ pub spec fn Solution.is_solved_by(self, program: [Text]) -> Bool {
   program.size == @steps.size and @can_begin_with(program)
 }
 
+// Whether, after the lines `above`, there's no way to get to `line` without first placing `needs`.
+pub spec fn Solution.has_to_follow(self, above: [Text], line: Text, needs: Text) -> Bool {
+  every program: List<Text> {
+    every at in above.size..program.size {
+      if program[..above.size] == above and program[at] == line and @can_begin_with(program) {
+        program[above.size..at].has(needs)
+      }
+    }
+  }
+}
+
 // The order that the mentor wrote is correct, so every puzzle has a solution.
 pub proof fn own_order_is_correct(answer: Solution) {
   claim answer.is_solved_by(answer.steps.map(step => step.text))
@@ -73,5 +84,25 @@ pub proof fn uses_only_needed_lines(answer: Solution, program: [Text]) {
     }
   } by {
     counts_steps(answer, program, order, line)
+  }
+}
+
+// A program in which nothing is misplaced and nothing is missing is correct.
+pub proof fn whole_program_is_solved(answer: Solution, program: [Text]) {
+  claim if answer.can_begin_with(program) and every step in answer.steps {
+    program.count_of(step.text) >= answer.copies_needed(step.text)
+  } {
+    answer.is_solved_by(program)
+  }
+
+  texts = answer.steps.map(step => step.text)
+  if answer.can_begin_with(program) and every step in answer.steps {
+    program.count_of(step.text) >= answer.copies_needed(step.text)
+  } {
+    uses_only_needed_lines(answer, program)
+    prove every line in texts { program.count_of(line) == texts.count_of(line) }
+    prove every line in program { texts.has(line) }
+    prove is_permutation(program, texts)
+    permutation_size(program, texts)
   }
 }

@@ -7,6 +7,7 @@ pub type Slip =
   | used_decoy(line: Text)
   | extra_copy(line: Text)
   | too_early(line: Text, needs: Text)
+  | out_of_order(line: Text)
   | left_out(line: Text)
 
 pub fn slip_in(answer: Solution, attempt: Try) -> Slip? {
@@ -14,6 +15,7 @@ pub fn slip_in(answer: Solution, attempt: Try) -> Slip? {
     :spare(at) if answer.copies_needed(attempt.program[at]) == 0 => :used_decoy(attempt.program[at])
     :spare(at) => :extra_copy(attempt.program[at])
     :too_early(at, needs) => :too_early(attempt.program[at], needs)
+    :out_of_order(at) => :out_of_order(attempt.program[at])
     :missing(line) => :left_out(line)
   }
 

@@ -7,13 +7,14 @@ pub type Mistake =
   | spare(at: Size)                   // It's a decoy, or one copy too many.
   | too_early(at: Size, needs: Text)  // The line `needs` has to come first.
   | missing(line: Text)
+  | out_of_order(at: Size)  // It's too early, but there's a choice of what to put first.
 
 // What the learner is told. It doesn't name a constraint, or say that a line is a decoy.
 pub type Hint = misplaced(at: Size) | missing(line: Text)
 
 pub fn Mistake.hint(self) -> Hint {
   match self {
-    :spare(at) | :too_early(at, _) => :misplaced(at)
+    :spare(at) | :too_early(at, _) | :out_of_order(at) => :misplaced(at)
     :missing(line) => :missing(line)
   }
 }
@@ -29,36 +30,55 @@ pub spec fn Hint.is_true_of(self, answer: Solution, program: [Text]) -> Bool {
   }
 }
 
+// Whether the learner's pointer is true, and so is all that a mentor is told besides.
+pub spec fn Mistake.is_true_of(self, answer: Solution, program: [Text]) -> Bool {
+  @hint().is_true_of(answer, program) and match self {
+    :spare(at) => at < program.size and is_spare(answer, program, at)
+    :too_early(at, needs) => at < program.size
+      and not is_spare(answer, program, at)
+      and answer.has_to_follow(program[..at], program[at], needs)
+      and program[at + 1..].has(needs)
+    :out_of_order(at) => at < program.size and not is_spare(answer, program, at)
+    :missing(line) => program.count_of(line) < answer.copies_needed(line)
+  }
+}
+
+// Whether the lines above this one already have every copy of it that's needed.
+pub spec fn is_spare(answer: Solution, program: [Text], at: Int) -> Bool {
+  program.get(at) is some(line) and program[..at].count_of(line) >= answer.copies_needed(line)
+}
+
 // Returns none if the program is correct.
 pub fn find_mistake(answer: Solution, program: [Text]) -> Mistake? {
   claim (result is none) == answer.is_solved_by(program)
-  claim if result is some(mistake) { mistake.hint().is_true_of(answer, program) }
+  claim if result is some(mistake) { mistake.is_true_of(answer, program) }
+  claim never panics
 
-  if search.accepts(answer, program) { return none }
-  search.Fit { size: at, placed } = search.fit(answer, program)
+  search.Fit { size: at, possible } = search.fit(answer, program)
+  if at == program.size and at == answer.steps.size { return none }
   if at < program.size and copies(program[..at], program[at]) >= answer.copies_needed(program[at]) {
     return :spare(at)
   }
 
   // A line may only look too early because the one that it waits for was left out.
   if missing_line(answer, program) is some(line) { return :missing(line) }
-  :too_early(at, awaited_line(answer, placed, program[at]))
+
+  proof solution.whole_program_is_solved(answer, program)
+
+  // Of the lines that it has to wait for, this names the last that the mentor wrote.
+  (above, line) = (program[..at], program[at])
+  for step in reverse answer.steps {
+    if copies(above, step.text) < answer.copies_needed(step.text)
+        and search.always_waits_for(answer, possible, line, step.text) {
+      return :too_early(at, step.text)
+    }
+  }
+
+  :out_of_order(at)
 }
 
 // This goes by the alphabet, since going by the mentor's order would dictate the answer.
 fn missing_line(answer: Solution, program: [Text]) -> Text? {
   lines = answer.steps.map(step => step.text)
   lines.filter(line => copies(program, line) < answer.copies_needed(line)).min()
-}
-
-// Returns a line that `line` has to come after, and that hasn't been placed.
-fn awaited_line(answer: Solution, placed: search.Placed, line: Str) -> Text {
-  for at, step in answer.steps {
-    if step.text != line or search.is_placed(placed, at) { continue }
-    if step.after.filter(it => not search.is_placed(placed, it)).max() is some(awaited) {
-      return answer.steps[awaited].text
-    }
-  }
-
-  panic("a needed line that doesn't fit is waiting for another")
 }

@@ -31,8 +31,36 @@ test "a decoy that's identical to a needed line is only wrong as a copy too many
   expect find_mistake(answer, ["hop", "hop", "rest"]) == Mistake.spare(1)
 }
 
+test "a line isn't said to wait for a copy that's already above it" {
+  steps = [
+    Step { text: "stand" },
+    Step { text: "hop" },
+    Step { text: "hop" },
+    Step { text: "clap", after: [0, 2] },
+  ]
+
+  expect find_mistake(Solution { steps }, ["hop", "clap", "stand", "hop"])
+    == Mistake.too_early(1, "stand")
+}
+
+// One clap follows the hop and the other the jump, so either of those can come first.
+pub const two_claps = Solution {
+  steps: [
+    Step { text: "hop" },
+    Step { text: "clap", after: [0] },
+    Step { text: "jump" },
+    Step { text: "clap", after: [2] },
+  ],
+}
+
+test "no line is named if either of two would do" {
+  expect find_mistake(two_claps, ["clap", "jump", "hop", "clap"]) == Mistake.out_of_order(0)
+  expect find_mistake(two_claps, ["jump", "clap", "clap", "hop"]) == Mistake.too_early(2, "hop")
+}
+
 test "a learner can't tell a decoy from a line that's too early" {
   expect Mistake.spare(2).hint() == Mistake.too_early(2, "boil kettle").hint()
+  expect Mistake.spare(2).hint() == Mistake.out_of_order(2).hint()
 }
 
 test "every hint agrees with trying every order" (sketches: List<Sketch>, words: List<Word>) {
@@ -48,5 +76,26 @@ test "every hint agrees with trying every order" (sketches: List<Sketch>, words:
       expect not correct.any(it => it.starts_with(program[..at + 1]))
     }
     some(:missing(line)) => expect correct.all(it => copies(it, line) > copies(program, line))
+  }
+}
+
+test "a line is named just when no correct program can do without it" (sketches: List<Sketch>) {
+  answer = sketched(sketches)
+  correct = correct_programs(answer).keys()
+  unconstrained = Solution { steps: answer.steps.map(step => Step { text: step.text }) }
+  for program in correct_programs(unconstrained) {
+    some(mistake) = find_mistake(answer, program) else continue
+    :misplaced(at) = mistake.hint() else panic("the program has every line")
+
+    // What each correct program that begins as this one does has before it gets to that line.
+    detours = correct.filter(it => it.starts_with(program[..at])).map(it => {
+      it[at..][..it[at..].find(program[at]) else panic("it has every line too")].list()
+    })
+
+    awaited = program.filter(line => detours.all(it => it.has(line)))
+    match mistake {
+      :too_early(_, needs) => expect awaited.has(needs)
+      else => expect mistake == Mistake.out_of_order(at) and awaited.is_empty()
+    }
   }
 }

@@ -1,7 +1,9 @@
 // A mentor looks after the club's puzzles through the page.
 import test_tabs { BrowserTab, css }
 import server/scenarios { becomes_true, wait }
+import ../share/puzzle_form { PuzzleForm }
 import ./account { joined, signed_in }
+import ./feedback { two_claps }
 import ./main { play }
 import ./practice { check_each, correct, salted }
 import ./puzzles { published }
@@ -66,6 +68,15 @@ test "a mentor reads one learner's tries, and the puzzle's answer" {
     tab.click("Answer")
     expect tab.texts(css(".answer .badge")) == ["after 1", "after 2, 3"]
     expect tab.texts(css(".decoys li")) == ["freeze", "add salt"]
+  })
+}
+
+test "a line that could follow either of two is just said to be too early" {
+  play(() => {
+    id = published(PuzzleForm.of("Claps", "Clap after each move.", two_claps))
+    check_each(joined("ann"), id, [["clap", "jump", "hop", "clap"]])
+    tab = signed_in("admin").open_tab("/puzzles/{id}/results")
+    expect tab.texts(css(".mistakes p")) == ["Placed clap too early"]
   })
 }
 

@@ -105,6 +105,7 @@ view SlipText(slip: Slip) {
     :too_early(line, needs) => {
       "Placed " <code>{line}</code> " before " <code>{needs}</code>
     }
+    :out_of_order(line) => { "Placed " <code>{line}</code> " too early" }
     :left_out(line) => { "Left out " <code>{line}</code> }
   }
 }
