@@ -22,6 +22,7 @@ The rules:
 7. A learner can't see or change anyone else's tries.
 8. Only mentors can change puzzles.
 9. Once someone has tried a puzzle, its lines, constraints and decoys stay as they are, and it can't be deleted.
+10. A try is saved with the mistake that it really has, and is never rewritten or miscounted.
 
 ## Other rules
 - A puzzle has 2 to 16 needed lines and up to 8 decoys. A line has up to 120 characters.

@@ -9,6 +9,7 @@ import server/store
 import ../share/puzzle_form { Task, Title }
 import ../share/search
 import ../share/solution { Solution }
+import ./feedback
 import ./pile
 import ./progress { Progress }
 import ./roles { Role }

@@ -12,7 +12,9 @@ pub State is saved_state.Stored {
     is_mentor = tx.role >= Role.mentor.rank()
 
     only_own_name = names.all_changes(before.names, (member_id, _, _) => member_id == tx.user_id)
-    tx.guard_rule("only a mentor can set someone else's name", only_own_name or is_mentor)
+    kept_names =
+      tx.keeps_rule("only a mentor can set someone else's name", only_own_name or is_mentor)
+    proved require kept_names
 
     same_puzzles = puzzles.all_changes(before.puzzles, (_, _, _) => false)
       and answers.all_changes(before.answers, (_, _, _) => false)
@@ -52,6 +54,25 @@ pub State is saved_state.Stored {
 
     kept_verdicts = tx.keeps_rule("a try solves the puzzle just when it's correct", only_fair)
     proved require kept_verdicts
+
+    only_true = work.all_changes(before.work, ((id, _), was, now) => {
+      opened(answers.get(id)) is some(answer) and has_true_mistake(answer, opened(was), opened(now))
+    })
+
+    kept_mistakes = tx.keeps_rule("a try is saved with the mistake that it really has", only_true)
+    proved require kept_mistakes
+
+    only_added = work.all_changes(before.work, (_, was, now) => {
+      keeps_tries(opened(was), opened(now), tx.now)
+    })
+
+    kept_tries = tx.keeps_rule("tries are added one at a time, and never rewritten", only_added)
+    proved require kept_tries
+
+    only_earned =
+      work.all_changes(before.work, (_, was, now) => is_help_earned(opened(was), opened(now)))
+    kept_pace = tx.keeps_rule("a wrong try earns at most one removal", only_earned)
+    proved require kept_pace
   }
 
   fn invariants(before: State, after: State, edit checks: saved_state.Checks) {
@@ -60,7 +81,8 @@ pub State is saved_state.Stored {
       before.puzzles,
       (id, _, _) => puzzles.has(id) == answers.has(id),
     ) and answers.all_changes(before.answers, (id, _, _) => puzzles.has(id) == answers.has(id))
-    checks.guard_rule("a puzzle and its answer are saved together", are_paired)
+    kept_pairs = checks.keeps_rule("a puzzle and its answer are saved together", are_paired)
+    proved require kept_pairs
   }
 }
 
@@ -85,4 +107,41 @@ fn removes_only_decoys(answer: Solution, was: Progress?, now: Progress?) -> Bool
 fn is_fairly_judged(answer: Solution, was: Progress?, new_work: Progress?) -> Bool {
   now = new_work else return true
   now.latest == was?.latest or now.is_solved() == search.accepts(answer, now.latest.program)
+}
+
+// `find_mistake` is proved to say only what's true of the program.
+fn has_true_mistake(answer: Solution, was: Progress?, new_work: Progress?) -> Bool {
+  claim if result
+      and new_work is some(now)
+      and now.latest != was?.latest
+      and now.latest.mistake is some(mistake) {
+    mistake.is_true_of(answer, now.latest.program)
+  }
+
+  now = new_work else return true
+  now.latest == was?.latest
+    or now.latest.mistake == feedback.find_mistake(answer, now.latest.program)
+}
+
+// A new try gets the next number and the present time. The one before it is kept, if it's among her
+// first 99.
+fn keeps_tries(old_work: Progress?, new_work: Progress?, time: Moment) -> Bool {
+  now = new_work else return old_work is none
+  was = old_work
+    else return now.earlier.is_empty() and now.latest.number == 1 and now.latest.at == time
+  if now.latest == was.latest { return now.earlier == was.earlier }
+  now.latest.number - 1 == was.latest.number
+    and now.latest.at == time
+    and now.latest.program != was.latest.program
+    and now.earlier == if was.earlier.size < 99 { was.earlier + [was.latest] } else { was.earlier }
+}
+
+// A new removal is put down to her latest try, which can't have had one already.
+fn is_help_earned(old_work: Progress?, new_work: Progress?) -> Bool {
+  now = new_work else return true
+  was = old_work else return now.removals.is_empty()
+  if now.removals.size <= was.removals.size { return true }
+  now.removals.size == was.removals.size + 1
+    and now.removals.last()?.after_try == was.latest.number
+    and was.removals.last()?.after_try != was.latest.number
 }
