@@ -55,6 +55,8 @@ pub fn everyones_work(db: State, _mentor: Staff, puzzle_id: Str) -> Map<Text, Pr
 }
 
 fn read_answer(db: State, puzzle_id: Str) -> Solution {
+  claim db.saved_answer(puzzle_id) is some(answer) and identical(result, answer)
+
   stored = db.answers.get(puzzle_id) else panic("every puzzle has an answer")
   stored.read(private_rows.read_as(state.mentors)) else panic("answers belong to the mentors")
 }
@@ -63,6 +65,7 @@ fn read_answer(db: State, puzzle_id: Str) -> Solution {
 
 pub fn own_work(db: State, user: User, puzzle_id: Str) -> Progress? {
   claim if result is not none { db.work.row((puzzle_id, user.id))?.owner == user.id }
+  claim identical(result, db.saved_work(puzzle_id, user.id))
 
   stored = try db.work.get((puzzle_id, user.id))
   stored.read(private_rows.read_as(user.id)) else panic("work is saved under its owner's id")

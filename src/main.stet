@@ -24,6 +24,7 @@ claim never uses private_rows.read_as except [
   access.puzzle_to_solve,
   access.own_work,
   state.State.rules,
+  state.State.invariants,
 ]
 
 fn main() {

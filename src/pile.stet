@@ -25,11 +25,19 @@ pub spec fn are_tidy(stacks: [Stack]) -> Bool {
   stacks.all_distinct(stack => stack.line) and every stack in stacks { stack.copies > 0 }
 }
 
+pub spec fn has_enough(stacks: [Stack], program: [Text]) -> Bool {
+  every line in program { program.count_of(line) <= copies_in(stacks, line) }
+}
+
+pub spec fn Pile.can_make_every_solution(self, answer: Solution) -> Bool {
+  every program: List<Text> {
+    if answer.is_solved_by(program) { has_enough(@stacks, program) }
+  }
+}
+
 // The size is tested first only so that a huge program is refused quickly.
 pub fn Pile.can_make(self, program: [Text]) -> Bool {
-  claim if are_tidy(@stacks) {
-    result == every line in program { program.count_of(line) <= copies_in(@stacks, line) }
-  }
+  claim if are_tidy(@stacks) { result == has_enough(@stacks, program) }
 
   proof fits_in_size(@stacks, program)
   program.size <= @size()
@@ -49,6 +57,17 @@ pub fn deal(answer: Solution, removed: [Text], seed: Str) -> Pile {
   claim every line: Text {
     copies_in(result.stacks, line)
       == max(0, answer.copies_needed(line) + answer.decoys.count_of(line) - removed.count_of(line))
+  }
+
+  // However much help there has been, she can still make every correct program.
+  claim if are_all_decoys(answer, removed) { result.can_make_every_solution(answer) }
+
+  prove every program: List<Text> {
+    if answer.is_solved_by(program) {
+      every line: Text { program.count_of(line) <= answer.copies_needed(line) }
+    }
+  } by {
+    solution.uses_only_needed_lines(answer, program)
   }
 
   Pile {
@@ -86,14 +105,6 @@ fn shuffled_stacks(lines: [Text], removed: [Text], seed: Str) -> List<Stack> {
 
   stacks.sort_by(stack => sha256.sha256("{seed}\n{stack.line}").list())
   stacks
-}
-
-// However much help there has been, she can still make every correct program.
-pub proof fn stays_solvable(answer: Solution, removed: [Text], seed: Str, program: [Text]) {
-  require are_all_decoys(answer, removed) and answer.is_solved_by(program)
-  claim deal(answer, removed, seed).can_make(program)
-
-  solution.uses_only_needed_lines(answer, program)
 }
 
 // Chooses the next decoy to remove. It's most useful to lose one that the learner fell for, so

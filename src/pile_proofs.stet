@@ -3,14 +3,11 @@ part of pile
 
 // A program that has no more of any line than the stacks do is no longer than they are.
 proof fn fits_in_size(stacks: [Stack], program: [Text]) {
-  claim if are_tidy(stacks)
-      and every line in program { program.count_of(line) <= copies_in(stacks, line) } {
+  claim if are_tidy(stacks) and has_enough(stacks, program) {
     program.size <= stacks.sum(stack => stack.copies)
   }
 
-  if stacks.last() is some(last)
-      and are_tidy(stacks)
-      and every line in program { program.count_of(line) <= copies_in(stacks, line) } {
+  if stacks.last() is some(last) and are_tidy(stacks) and has_enough(stacks, program) {
     others = stacks[..stacks.size - 1]
     rest = program.filter(line => line != last.line)
     prove program.size == rest.size + program.count_of(last.line)

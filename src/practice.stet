@@ -6,7 +6,8 @@ import server/private_rows { Private }
 import ./access
 import ./feedback { Hint }
 import ./pile { Pile }
-import ./progress { Progress, Removal, Standing, standing_of }
+import ./progress { Progress, Standing, standing_of }
+import ./roles { Role }
 import ./state { State }
 
 // ## The list
@@ -45,6 +46,18 @@ pub data Board {
 }
 
 export query board(user: User, db: State, id: Text) -> Board {
+  claim if succeeds and db.is_valid() {
+    db.saved_answer(id) is some(answer) and result.pile.can_make_every_solution(answer)
+  }
+
+  // She's shown her own latest try, with the pointer that was saved for it.
+  spec hers = db.saved_work(id, user.id)
+  claim if succeeds {
+    result.standing == standing_of(hers)
+      and result.latest?.program == hers?.latest.program
+      and result.latest?.hint == hers?.latest.mistake?.hint()
+  }
+
   (puzzle, answer) = access.puzzle_to_solve(db, user, id)
   work = access.own_work(db, user, id)
   removed = work?.removed_lines() else []
@@ -72,6 +85,21 @@ table help_offer(has_decoys: Bool, is_earned: Bool) -> HelpOffer {
 
 // Judges a program, and counts it as a try. The verdict is then on her board.
 export mutation check(user: User, edit db: State, edit tx: Tx, id: Text, program: List<Text>) {
+  // However much help she has had, a correct program is accepted, and no other solves the puzzle.
+  spec was = (old db).saved_work(id, user.id)
+  spec is_correct = (old db).saved_answer(id) is some(answer) and answer.is_solved_by(program)
+  spec may_try = (old db).puzzles.row(id)?.is_published == true
+    and user.role < Role.mentor.rank()
+    and was?.is_solved() != true
+  claim if (old db).is_valid() and may_try and is_correct { succeeds }
+  claim if (old db).is_valid() and succeeds {
+    may_try
+      and db.saved_work(id, user.id) is some(now)
+      and now.latest.program == program
+      and now.is_solved() == is_correct
+      and now.removals == (was?.removals else [])
+  }
+
   (answer, work) = access.puzzle_in_progress(db, user, id)
   check_can_make(answer.deal(work?.removed_lines() else []), program)
   tried = progress.with_try(work, program, answer.find_mistake(program), tx.now)
@@ -79,6 +107,11 @@ export mutation check(user: User, edit db: State, edit tx: Tx, id: Text, program
 }
 
 export mutation remove_decoy(user: User, edit db: State, id: Text) {
+  // Help is always recorded, so the puzzle can no longer count as unaided.
+  claim if succeeds {
+    db.saved_work(id, user.id) is some(now) and not now.removals.is_empty()
+  }
+
   (answer, saved) = access.puzzle_in_progress(db, user, id)
   var work = saved else fail calls.invalid("Have a try first. Then you can ask for help.")
   line = answer.next_decoy(work.removed_lines(), work.latest.program)
@@ -87,12 +120,28 @@ export mutation remove_decoy(user: User, edit db: State, id: Text) {
     fail calls.invalid("A decoy has just been removed. Have another try before you ask again.")
   }
 
-  work.removals.push(Removal { line, after_try: work.latest.number })
+  prove db.saved_answer(id) is some(found)
+    and work.times_removed(line) < found.decoys.count_of(line)
+  work.add_removal(line)
+  spec before = db.saved_work(id, user.id)
+  prove before is some(was) and not was.is_solved() and work.removals.starts_with(was.removals)
+  prove db.saved_answer(id) is some(found)
+    and before is some(was)
+    and (not state.has_lost_only_decoys(found, was) or state.has_lost_only_decoys(found, work))
+  spec helped = work
   db.work.put((id, user.id), Private(user.id, work))
+  prove identical(db.saved_work(id, user.id), some(helped))
 }
 
 // Judges a program without saving anything, for a mentor, or a learner who has solved the puzzle.
 export query try_out(user: User, db: State, id: Text, program: List<Text>) -> Verdict {
+  claim if succeeds {
+    db.saved_answer(id) is some(answer) and result.program == program and match result.hint {
+      none => answer.is_solved_by(program)
+      some(hint) => hint.is_true_of(answer, program) and not answer.is_solved_by(program)
+    }
+  }
+
   answer = access.puzzle_to_try_out(db, user, id)
   check_can_make(answer.deal(access.own_work(db, user, id)?.removed_lines() else []), program)
   Verdict { program, hint: answer.find_mistake(program)?.hint() }

@@ -30,8 +30,23 @@ pub fn Progress.is_solved(self) -> Bool { @latest.mistake is none }
 
 pub fn Progress.tries(self) -> List<Try> { @earlier + [@latest] }
 
+pub spec fn Progress.times_removed(self, line: Text) -> Int {
+  @removals.count(removal => removal.line == line)
+}
+
+pub fn Progress.add_removal(edit self, line: Text) {
+  claim every text: Text {
+    @times_removed(text) == (old self).times_removed(text) + Int(text == line)
+  }
+
+  claim @removals.starts_with(old @removals)
+
+  @removals.push(Removal { line, after_try: @latest.number })
+}
+
 pub fn Progress.removed_lines(self) -> List<Text> {
   claim result.size == @removals.size and every at, line in result { line == @removals[at].line }
+  claim every line: Text { result.count_of(line) == @times_removed(line) }
 
   @removals.map(removal => removal.line)
 }

@@ -181,3 +181,20 @@ test "a wrong try earns at most one removal" {
     removals: [Removal { line: "freeze", after_try: 7 }],
   }) == rule
 }
+
+test "a server doesn't start on work that's another's, misjudged or short of a needed line" {
+  var db = State {}
+  db.put_puzzle("tea", tea, solution.tea)
+  put_work(edit db, "ann", right_try(with_help(wrong_try(none))))
+  expect db.has_valid_work()
+
+  (key, row) = each(
+    (("tea", "bo"), Private("ann", wrong_try(none))),
+    (("gone", "bo"), Private("bo", wrong_try(none))),
+    (("tea", "bo"), Private("bo", with_help(wrong_try(none), "pour"))),
+    (("tea", "bo"), Private("bo", with_try(none, ["pour"], none, Moment.epoch()))),
+  )
+
+  db.work.put(key, row)
+  expect not db.has_valid_work()
+}

@@ -83,8 +83,59 @@ pub State is saved_state.Stored {
     ) and answers.all_changes(before.answers, (id, _, _) => puzzles.has(id) == answers.has(id))
     kept_pairs = checks.keeps_rule("a puzzle and its answer are saved together", are_paired)
     proved require kept_pairs
+    prove if checks.have_passed() { are_paired }
+
+    // Only a start has to test every row, since each change is proved to keep them valid.
+    are_sound = before.work.size() > 0 or after.has_valid_work()
+    checks.guard_rule("work is its learner's, fairly judged, and has only lost decoys", are_sound)
+    prove if before.work.size() == 0 and are_sound { after.is_valid() }
+    prove if checks.have_passed() { are_sound }
+    proved require if before.is_valid() and checks.have_passed() { after.is_valid() }
   }
 }
+
+// ## What's true of all the saved rows
+
+pub spec fn State.saved_answer(self, id: Text) -> Solution? { opened(@answers.row(id)) }
+
+pub spec fn State.saved_work(self, id: Text, learner_id: Text) -> Progress? {
+  opened(@work.row((id, learner_id)))
+}
+
+// A server doesn't start on rows that aren't valid, and no change can make them so.
+pub spec fn State.is_valid(self) -> Bool {
+  every key: (Text, Text) {
+    if @work.row(key) is some(row) {
+      row.owner == key.1
+        and @saved_answer(key.0) is some(answer)
+        and opened(some(row)) is some(work)
+        and has_lost_only_decoys(answer, work)
+        and work.is_solved() == answer.is_solved_by(work.latest.program)
+    }
+  }
+}
+
+pub spec fn has_lost_only_decoys(answer: Solution, work: Progress) -> Bool {
+  opaque
+
+  every line: Text { work.times_removed(line) <= answer.decoys.count_of(line) }
+}
+
+pub proof fn new_state_is_valid() { claim State {}.is_valid() }
+
+fn State.has_valid_work(self) -> Bool {
+  claim result == @is_valid()
+
+  @work.all().to_list().all((((id, learner_id), row)) => {
+    row.owner == learner_id
+      and opened(@answers.get(id)) is some(answer)
+      and opened(some(row)) is some(work)
+      and pile.are_all_decoys(answer, work.removed_lines())
+      and work.is_solved() == search.accepts(answer, work.latest.program)
+  })
+}
+
+// ## The rules' helpers
 
 // Lets the rules look inside any row. The claim in main.stet keeps other code from calling it.
 fn opened<T: Copy>(row: Private<T>?) -> T? {
@@ -100,6 +151,11 @@ fn goes_on(old_work: Progress?, new_work: Progress?) -> Bool {
 
 // A proof starts from any rows at all, so this says that good ones stay good. New ones start good.
 fn removes_only_decoys(answer: Solution, was: Progress?, now: Progress?) -> Bool {
+  claim result
+    == (now is none
+      or (now is some(work) and has_lost_only_decoys(answer, work))
+      or (was is some(earlier) and not has_lost_only_decoys(answer, earlier)))
+
   pile.are_all_decoys(answer, now?.removed_lines() else [])
     or not pile.are_all_decoys(answer, was?.removed_lines() else [])
 }
