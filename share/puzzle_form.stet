@@ -23,6 +23,14 @@ pub data DecoyLine { id: Int, text: LineText }
 pub data PuzzleForm { title: Title, task: Task, lines: List<ProgramLine>, decoys: List<DecoyLine> }
 
 pub fn PuzzleForm.of(title: Title, task: Task, answer: Solution) -> PuzzleForm {
+  claim result.title == title and result.task == task
+  claim result.lines.size == answer.steps.size and every at, line in result.lines {
+    line.id == at and line.text == answer.steps[at].text and line.after == answer.steps[at].after
+  }
+
+  claim result.decoys.size == answer.decoys.size
+    and every at, decoy in result.decoys { decoy.text == answer.decoys[at] }
+
   var form = PuzzleForm { title, task, lines: [], decoys: [] }
   for id, step in answer.steps {
     form.lines.push(ProgramLine { id, text: step.text, after: step.after })
@@ -32,8 +40,39 @@ pub fn PuzzleForm.of(title: Title, task: Task, answer: Solution) -> PuzzleForm {
   form
 }
 
+// Whether the answer has the mentor's lines and decoys, and just the constraints that she marked.
+pub spec fn is_as_marked(answer: Solution, lines: [ProgramLine], decoys: [DecoyLine]) -> Bool {
+  answer.steps.size == lines.size
+    and answer.decoys.size == decoys.size
+    and (every at, line in lines { is_step_for(answer.steps[at], line, lines) })
+    and every at, decoy in decoys { tidied(decoy.text) == answer.decoys[at] }
+}
+
+pub spec fn is_step_for(step: Step, line: ProgramLine, lines: [ProgramLine]) -> Bool {
+  tidied(line.text) == step.text
+    and every at, other in lines { step.after.has(at) == line.after.has(other.id) }
+}
+
+// Whether the lines make a puzzle. The limits are the ones in NOTES.md.
+pub spec fn is_well_formed(lines: [ProgramLine], decoys: [DecoyLine]) -> Bool {
+  2 <= lines.size <= 16
+    and decoys.size <= 8
+    and lines.all_distinct(line => line.id)
+    and (every at, line in lines { can_go_below(line, lines[..at]) })
+    and every decoy in decoys { tidied(decoy.text) is not none }
+}
+
+pub spec fn can_go_below(line: ProgramLine, above: [ProgramLine]) -> Bool {
+  tidied(line.text) is not none and every id in line.after {
+    any other in above { other.id == id }
+  }
+}
+
 // Fails with a message for the mentor if the lines don't make a puzzle.
 pub fn solution_of(lines: [ProgramLine], decoys: [DecoyLine]) -> Solution {
+  claim succeeds == is_well_formed(lines, decoys)
+  claim if succeeds { is_as_marked(result, lines, decoys) }
+
   if not min_steps <= lines.size <= max_steps {
     fail calls.invalid("A program needs from {min_steps} to {max_steps} lines.")
   }
@@ -47,15 +86,35 @@ pub fn solution_of(lines: [ProgramLine], decoys: [DecoyLine]) -> Solution {
   }
 
   var steps = List<Step>()
-  for at, line in lines {
-    after = line.after.map(id => position_above(lines, at, id))
-    steps.push(Step { text: tidied(line.text), after: Set.of(after).keys().sorted() })
+  for at in 0..lines.size {
+    invariant steps.size == at and every done in 0..at {
+      can_go_below(lines[done], lines[..done]) and is_step_for(steps[done], lines[done], lines)
+    }
+
+    steps.push(step_of(lines, at))
   }
 
-  Solution { steps, decoys: decoys.map(decoy => tidied(decoy.text)) }
+  Solution { steps, decoys: decoys.map(decoy => tidied(decoy.text) else fail bad_length()) }
 }
 
-fn position_above(lines: [ProgramLine], at: Int, id: Int) -> Int {
+fn step_of(lines: [ProgramLine], at: Int) -> Step {
+  require 0 <= at < lines.size
+  proved require lines.all_distinct(line => line.id)
+  claim succeeds == can_go_below(lines[at], lines[..at])
+  claim if succeeds { is_step_for(result, lines[at], lines) }
+
+  after = lines[at].after.map(id => position_above(lines, at, id))
+  text = tidied(lines[at].text) else fail bad_length()
+  ordered = Set.of(after).keys().sorted()
+  prove every other in ordered { after.has(other) }
+  prove every other in after { 0 <= other < at and lines[at].after.has(lines[other].id) }
+  Step { text, after: ordered }
+}
+
+fn position_above(lines: [ProgramLine], at: Size, id: Int) -> Int {
+  claim succeeds == any other in lines.first_items(at) { other.id == id }
+  claim if succeeds { 0 <= result < min(at, lines.size) and lines[result].id == id }
+
   found = lines.find_where(line => line.id == id)
     else fail calls.invalid("Line {at + 1} comes after a line that has been removed.")
   if found >= at {
@@ -66,7 +125,7 @@ fn position_above(lines: [ProgramLine], at: Int, id: Int) -> Int {
 }
 
 // Lines that look the same have to be the same text, or they wouldn't be interchangeable.
-fn tidied(line: Str) -> LineText {
+fn tidied(line: Str) -> LineText? {
   var spaced = ""
   for character in unicode.nfc(line).chars {
     if character is '\u{ad}' | '\u{200b}' | '\u{2060}' | '\u{feff}' { continue }  // invisible
@@ -78,5 +137,8 @@ fn tidied(line: Str) -> LineText {
   }
 
   LineText.of(spaced.words().list().join(" "))
-    else fail calls.invalid("Each line needs from 1 to 120 characters that can be seen.")
+}
+
+fn bad_length() -> calls.CallError {
+  calls.invalid("Each line needs from 1 to 120 characters that can be seen.")
 }

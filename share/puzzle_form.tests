@@ -36,5 +36,12 @@ test "a puzzle has 2 to 16 lines, and up to 8 decoys" {
 test "lines that look the same become the same" {
   expect tidied(each("  say café ", "say\u{a0}\t cafe\u{301}", "say\ncaf\u{200b}é")) == "say café"
   expect tidied("Say café") != tidied("say café")
-  expect tidied("\u{a0}\u{200b}") fails _
+  expect tidied("\u{a0}\u{200b}") is none
+}
+
+test "a line that grows too long as it's tidied is refused" {
+  long: LineText = "\u{958}".repeat(120)  // Each of these becomes two characters.
+  expect solution_of([line(0, "a"), line(1, long)], []) fails e and e.message.contains("1 to 120")
+  expect solution_of([line(0, "a"), line(1, "b")], [DecoyLine { id: 0, text: long }]) fails e
+    and e.message.contains("1 to 120")
 }

@@ -1,7 +1,7 @@
 // Writing and publishing puzzles. Every export here is for mentors only.
 import calls { Edit, Seen }
 import server/backend { Staff, Tx }
-import ../share/puzzle_form { PuzzleForm, solution_of, Title }
+import ../share/puzzle_form { is_as_marked, is_well_formed, PuzzleForm, solution_of, Title }
 import ./access
 import ./samples
 import ./state { Puzzle, State }
@@ -23,6 +23,11 @@ export query get(mentor: Staff, db: State, id: Text) -> FullPuzzle { full_puzzle
 
 // A new puzzle is hidden, so that the mentor can try it first. Returns its id.
 export mutation add(_: Staff, edit db: State, edit tx: Tx, form: PuzzleForm) -> Text {
+  claim succeeds == is_well_formed(form.lines, form.decoys)
+  claim if succeeds {
+    db.saved_answer(result) is some(saved) and is_as_marked(saved, form.lines, form.decoys)
+  }
+
   id = tx.new_id()
   answer = solution_of(form.lines, form.decoys)
   db.add_puzzle(id, Puzzle { title: form.title, task: form.task }, answer)
@@ -43,6 +48,12 @@ export mutation update(
   id: Text,
   change: Edit<PuzzleForm>,
 ) -> PuzzleForm {
+  claim if succeeds {
+    db.saved_answer(id) is some(now) and any shown: PuzzleForm {
+      change.over(shown) returns typed and is_as_marked(now, typed.lines, typed.decoys)
+    }
+  }
+
   (saved, saved_answer) = access.puzzle_with_answer(db, mentor, id)
   PuzzleForm { title, task, lines, decoys } =
     change.over(PuzzleForm.of(saved.title, saved.task, saved_answer))
@@ -59,6 +70,8 @@ export mutation update(
 
 // Makes a hidden copy that nobody has tried, and returns its id.
 export mutation duplicate(mentor: Staff, edit db: State, edit tx: Tx, id: Text) -> Text {
+  claim if succeeds { db.saved_answer(result) == (old db).saved_answer(id) }
+
   (original, answer) = access.puzzle_with_answer(db, mentor, id)
   title = Title.of("{original.title} (copy)") else original.title
   copy_id = tx.new_id()
