@@ -39,15 +39,31 @@ fn no_such_puzzle() -> calls.CallError {
 // The server only makes a Staff for a mentor.
 
 pub fn puzzle_with_answer(db: State, _mentor: Staff, id: Str) -> (Puzzle, Solution) {
+  claim if succeeds {
+    db.saved_answer(id) is some(answer) and identical(result.1, answer)
+  }
+
   puzzle = db.puzzles.get(id) else fail no_such_puzzle()
   (puzzle, read_answer(db, id))
 }
 
 // By learner id.
 pub fn everyones_work(db: State, _mentor: Staff, puzzle_id: Str) -> Map<Text, Progress> {
+  claim every learner_id: Text {
+    identical(result.get(learner_id), db.saved_work(puzzle_id, learner_id))
+  }
+
+  rows = db.work.all().under(puzzle_id).to_list()
   var found = Map<Text, Progress>()
-  for stored in db.work.all().under(puzzle_id).values() {
-    found[stored.owner] =
+  for at, ((_, learner_id), stored) in rows {
+    invariant every id: Text {
+      identical(
+        found.get(id),
+        if any row in rows[..at] { row.0.1 == id } { db.saved_work(puzzle_id, id) } else { none },
+      )
+    }
+
+    found[learner_id] =
       stored.read(private_rows.read_as(stored.owner)) else panic("that's its owner")
   }
 

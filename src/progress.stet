@@ -17,6 +17,7 @@ const max_earlier_tries = 99
 pub type Standing = untried | trying | helped | unaided
 
 pub fn standing_of(progress: Progress?) -> Standing {
+  claim (result is :untried) == (progress is none)
   claim (result is :helped | :unaided) == (progress is some(it) and it.latest.mistake is none)
   claim (result is :unaided)
     == (progress is some(it) and it.latest.mistake is none and it.removals.is_empty())

@@ -2,6 +2,7 @@
 import calls
 import fields
 import server/backend { Staff, User }
+import server/members { Member }
 import ./access
 import ./account
 import ./common_mistakes { CommonMistake, Slip }
@@ -9,17 +10,52 @@ import ./feedback { Hint }
 import ./progress { Progress, Standing, standing_of }
 import ./state { database, State }
 
+// What "unaided" has to mean to a mentor. This goes by the saved program and the puzzle's answer,
+// and not by the verdict that was saved with it.
+pub spec fn solved_unaided(db: State, puzzle_id: Text, learner_id: Text) -> Bool {
+  db.saved_answer(puzzle_id) is some(answer)
+    and db.saved_work(puzzle_id, learner_id) is some(work)
+    and answer.is_solved_by(work.latest.program)
+    and work.removals.is_empty()
+}
+
+pub spec fn is_her_standing(
+  standing: Standing,
+  db: State,
+  puzzle_id: Text,
+  learner_id: Text,
+) -> Bool {
+  standing == standing_of(db.saved_work(puzzle_id, learner_id))
+    and (not db.is_valid() or (standing is :unaided) == solved_unaided(db, puzzle_id, learner_id))
+}
+
 // How many learners have each standing on a puzzle, or how many puzzles for a learner.
 pub data Tally { unaided: Int, helped: Int, trying: Int }
 
 pub Tally is fields.Fields
 
 fn Tally.of(standings: [Standing]) -> Tally {
+  claim result.unaided == standings.count_of(:unaided)
+  claim result.helped == standings.count_of(:helped)
+  claim result.trying == standings.count_of(:trying)
+
   Tally {
     unaided: standings.count(it => it is :unaided),
     helped: standings.count(it => it is :helped),
     trying: standings.count(it => it is :trying),
   }
+}
+
+pub spec fn Tally.counts(self, everyones_work: Map<Text, Progress>) -> Bool {
+  @unaided == everyones_work.values().count(work => standing_of(work) is :unaided)
+    and @helped == everyones_work.values().count(work => standing_of(work) is :helped)
+    and @trying == everyones_work.values().count(work => standing_of(work) is :trying)
+}
+
+fn Tally.of_work(everyones_work: Map<Text, Progress>) -> Tally {
+  claim result.counts(everyones_work)
+
+  Tally.of(everyones_work.values().map(work => standing_of(work)))
 }
 
 // ## Every puzzle
@@ -30,12 +66,18 @@ pub data PuzzleSummary { id: Text, number: Int?, title: Text, tally: Tally }
 pub PuzzleSummary is fields.Fields
 
 export query overview(mentor: Staff, db: State) -> List<PuzzleSummary> {
+  claim if succeeds {
+    every puzzle in result {
+      puzzle.tally.counts(access.everyones_work(db, mentor, puzzle.id))
+    }
+  }
+
   published_ids = access.published_puzzles(db).map(((id, _)) => id)
   access.puzzles(db, User.of_staff(mentor)).map(((id, puzzle)) => PuzzleSummary {
     id,
     number: published_ids.find(id).map(at => at + 1),
     title: puzzle.title,
-    tally: Tally.of(access.everyones_work(db, mentor, id).map((_, work) => standing_of(work))),
+    tally: Tally.of_work(access.everyones_work(db, mentor, id)),
   })
 }
 
@@ -55,16 +97,44 @@ pub LearnerResult is fields.Fields
 
 pub data Results { tally: Tally, learners: List<LearnerResult>, mistakes: List<CommonMistake> }
 
-// Someone who has left, or has become a mentor, is still listed under the puzzles that she tried.
 export query of_puzzle(mentor: Staff, id: Text) -> Results {
-  db = database.state()
+  claim if succeeds {
+    last results_for(_, _, id, _) returned found and identical(result, found)
+  }
+
+  results_for(database.state(), mentor, id, database.members().list().items)
+}
+
+// Someone who has left, or has become a mentor, is still listed under the puzzles that she tried.
+fn results_for(db: State, mentor: Staff, id: Text, club: [Member]) -> Results {
+  claim if succeeds {
+    every learner in result.learners {
+      is_her_standing(learner.standing, db, id, learner.id)
+        and learner.name == (db.names.row(learner.id) else "")
+        and learner.tries == (db.saved_work(id, learner.id)?.latest.number else 0)
+        and learner.decoys_removed == (db.saved_work(id, learner.id)?.removals.size else 0)
+    }
+  }
+
+  claim if succeeds {
+    every member in club {
+      db.saved_work(id, member.id) is none
+        or any learner in result.learners { learner.id == member.id }
+    }
+  }
+
+  claim if succeeds {
+    db.saved_answer(id) is some(answer)
+      and result.tally.counts(access.everyones_work(db, mentor, id))
+      and result.mistakes
+        == common_mistakes.ranked(answer, access.everyones_work(db, mentor, id).values())
+  }
+
   (_, answer) = access.puzzle_with_answer(db, mentor, id)
   everyones_work = access.everyones_work(db, mentor, id)
-  listed = database.members()
-    .list().items
-    .filter(it => access.is_active_learner(it) or everyones_work.has(it.id))
+  listed = club.filter(it => access.is_active_learner(it) or everyones_work.has(it.id))
   Results {
-    tally: Tally.of(everyones_work.map((_, work) => standing_of(work))),
+    tally: Tally.of_work(everyones_work),
     learners: listed.map(member => {
       work: Progress? = everyones_work.get(member.id)
       LearnerResult {
@@ -96,6 +166,18 @@ pub data PastTry {
 pub data History { name: Text, standing: Standing, tries: List<PastTry> }
 
 export query history(mentor: Staff, db: State, id: Text, learner_id: Text) -> History {
+  claim if succeeds { is_her_standing(result.standing, db, id, learner_id) }
+  claim if succeeds {
+    db.saved_answer(id) is some(answer)
+      and db.saved_work(id, learner_id) is some(work)
+      and result.tries.size == work.earlier.size + 1
+      and every at, saved in work.earlier + [work.latest] {
+        result.tries[at].number == saved.number
+          and result.tries[at].program == saved.program
+          and result.tries[at].slip == common_mistakes.slip_in(answer, saved)
+      }
+  }
+
   (_, answer) = access.puzzle_with_answer(db, mentor, id)
   everyones_work = access.everyones_work(db, mentor, id)
   work = everyones_work.get(learner_id)
@@ -122,14 +204,30 @@ pub data LearnerProgress { id: Text, name: Text, tally: Tally, marks: List<Mark>
 
 pub LearnerProgress is fields.Fields
 
-// This covers the published puzzles.
 export query by_learner(mentor: Staff) -> List<LearnerProgress> {
-  db = database.state()
-  learners = database.members().list().items.filter(access.is_active_learner)
+  claim if succeeds { last progress_of returned found and identical(result, found) }
+
+  progress_of(database.state(), mentor, database.members().list().items)
+}
+
+// This covers the published puzzles.
+fn progress_of(db: State, mentor: Staff, club: [Member]) -> List<LearnerProgress> {
+  claim every learner in result {
+    learner.tally.unaided == learner.marks.count(mark => mark.standing is :unaided)
+      and every mark in learner.marks {
+        is_her_standing(mark.standing, db, mark.puzzle_id, learner.id)
+      }
+  }
+
+  learners = club.filter(access.is_active_learner)
   var marks = Map.of(learners, learner => (learner.id, List<Mark>()))
   for at, (puzzle_id, puzzle) in access.published_puzzles(db) {
+    invariant are_hers(marks, db)
+
     everyones_work = access.everyones_work(db, mentor, puzzle_id)
     for learner in learners {
+      invariant are_hers(marks, db)
+
       standing = standing_of(everyones_work.get(learner.id))
       marks.get_or_insert(learner.id, [])
         .push(Mark { puzzle_id, number: at + 1, title: puzzle.title, standing })
@@ -142,4 +240,12 @@ export query by_learner(mentor: Staff) -> List<LearnerProgress> {
     tally: Tally.of(hers.map(mark => mark.standing)),
     marks: hers,
   })
+}
+
+spec fn are_hers(marks: Map<Text, List<Mark>>, db: State) -> Bool {
+  every learner_id, hers in marks {
+    every mark in hers {
+      is_her_standing(mark.standing, db, mark.puzzle_id, learner_id)
+    }
+  }
 }

@@ -110,7 +110,7 @@ pub spec fn State.is_valid(self) -> Bool {
         and @saved_answer(key.0) is some(answer)
         and opened(some(row)) is some(work)
         and has_lost_only_decoys(answer, work)
-        and work.is_solved() == answer.is_solved_by(work.latest.program)
+        and has_fair_verdict(answer, work)
     }
   }
 }
@@ -119,6 +119,12 @@ pub spec fn has_lost_only_decoys(answer: Solution, work: Progress) -> Bool {
   opaque
 
   every line: Text { work.times_removed(line) <= answer.decoys.count_of(line) }
+}
+
+pub spec fn has_fair_verdict(answer: Solution, work: Progress) -> Bool {
+  opaque
+
+  (work.latest.mistake is none) == answer.is_solved_by(work.latest.program)
 }
 
 pub proof fn new_state_is_valid() { claim State {}.is_valid() }
