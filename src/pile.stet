@@ -107,12 +107,41 @@ fn shuffled_stacks(lines: [Text], removed: [Text], seed: Str) -> List<Stack> {
   stacks
 }
 
+// Whether two answers can differ only in their order, their constraints and which lines are decoys.
+pub spec fn have_same_lines(one: Solution, other: Solution) -> Bool {
+  one.steps.size == other.steps.size
+    and is_permutation(
+      one.steps.map(step => step.text) + one.decoys,
+      other.steps.map(step => step.text) + other.decoys,
+    )
+}
+
+pub proof fn are_dealt_alike(one: Solution, other: Solution, removed: [Text], seed: Str) {
+  require have_same_lines(one, other)
+  claim identical(deal(one, removed, seed), deal(other, removed, seed))
+}
+
 // Chooses the next decoy to remove. It's most useful to lose one that the learner fell for, so
 // those in her program go first. Returns none if they've all gone.
 pub fn next_decoy(answer: Solution, removed: [Text], program: [Text]) -> Text? {
   claim if result is some(line) { copies(removed, line) < copies(answer.decoys, line) }
   claim if result is none {
     every line in answer.decoys { copies(removed, line) >= copies(answer.decoys, line) }
+  }
+
+  // So whether there's one left doesn't depend on which lines are the decoys.
+  claim if are_all_decoys(answer, removed) {
+    (result is none) == (removed.size == answer.decoys.size)
+  }
+
+  proof is_no_longer(removed, answer.decoys)
+  proof is_no_longer(answer.decoys, removed)
+  prove every line in answer.decoys {
+    if are_all_decoys(answer, removed) and removed.count_of(line) < answer.decoys.count_of(line) {
+      removed.size < answer.decoys.size
+    }
+  } by {
+    is_no_longer(removed + [line], answer.decoys)
   }
 
   fallen_for = program.filter(line => copies(program, line) > answer.copies_needed(line))

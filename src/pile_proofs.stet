@@ -16,3 +16,20 @@ proof fn fits_in_size(stacks: [Stack], program: [Text]) {
     fits_in_size(others, rest)
   }
 }
+
+// A list that has no more of any line than another is no longer than it.
+proof fn is_no_longer(some_lines: [Text], lines: [Text]) {
+  decreases lines.size
+  claim if every line in some_lines { some_lines.count_of(line) <= lines.count_of(line) } {
+    some_lines.size <= lines.size
+  }
+
+  if lines.last() is some(last)
+      and every line in some_lines { some_lines.count_of(line) <= lines.count_of(line) } {
+    (rest, others) = (some_lines.filter(line => line != last), lines.filter(line => line != last))
+    prove some_lines.size == rest.size + some_lines.count_of(last)
+    prove lines.size == others.size + lines.count_of(last)
+    prove every line in rest { rest.count_of(line) <= others.count_of(line) }
+    is_no_longer(rest, others)
+  }
+}

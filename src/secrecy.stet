@@ -1,0 +1,228 @@
+// Proves that a learner learns nothing hidden, beyond her own pointers and help. Nothing calls
+// this.
+//
+// Take any two clubs that differ only in what she may not see. Each export that she can call gives
+// the same reply or refusal in both, and leaves them still looking alike to her. So that holds for
+// any series of calls, until a pointer or a removed decoy differs. Add a proof for each new export.
+import calls { CallError }
+import error
+import server/backend { Tx, User }
+import ../share/solution { Solution }
+import ./account
+import ./feedback { Hint }
+import ./pile
+import ./practice
+import ./progress { Progress, Removal }
+import ./roles { Role }
+import ./state { Puzzle, State }
+
+// ## What a learner may know
+// This doesn't use access.stet, or a slip there would change the rule along with the code.
+
+// It says nothing of hidden puzzles or of anyone else's work, so those can differ in any way.
+spec fn look_alike(one: State, other: State, user: User) -> Bool {
+  user.role < Role.mentor.rank()
+    and one.names.row(user.id) == other.names.row(user.id)
+    and identical(published(one), published(other))
+    and every id: Text { is_puzzle_alike(one, other, user.id, id) }
+}
+
+spec fn published(db: State) -> [(Text, Puzzle)] {
+  db.puzzles.entries().filter(((_, puzzle)) => puzzle.is_published)
+}
+
+spec fn is_published(db: State, id: Text) -> Bool { db.puzzles.row(id)?.is_published == true }
+
+spec fn is_puzzle_alike(one: State, other: State, user_id: Text, id: Text) -> Bool {
+  is_published(one, id) == is_published(other, id)
+    and if is_published(one, id) {
+      identical(one.puzzles.row(id), other.puzzles.row(id))
+        and one.saved_answer(id) is some(first)
+        and other.saved_answer(id) is some(second)
+        and pile.have_same_lines(first, second)
+        and is_work_alike(one.saved_work(id, user_id), other.saved_work(id, user_id))
+    }
+}
+
+// She knows her own pointer, but not the fuller account that's saved for the mentors.
+spec fn is_work_alike(one: Progress?, other: Progress?) -> Bool {
+  (one is none) == (other is none)
+    and if one is some(first) and other is some(second) {
+      first.latest.number == second.latest.number
+        and identical(first.latest.program, second.latest.program)
+        and identical(first.latest.mistake?.hint(), second.latest.mistake?.hint())
+        and identical(first.removals, second.removals)
+    }
+}
+
+fn pointer(answer: Solution?, program: [Text]) -> Hint? {
+  feedback.find_mistake(try answer, program)?.hint()
+}
+
+fn decoy(answer: Solution?, saved: Progress?) -> Text? {
+  work = try saved
+  pile.next_decoy(try answer, work.removed_lines(), work.latest.program)
+}
+
+// ## Each export
+// `fails nothing` makes sure that refusals are caught, and compared too.
+
+type Refusal = call(CallError) | server(error.Error)
+type Outcome<T, E> = replied(T) | refused(E)
+
+fn outcome<T, E>(call: fn() -> T fails E) -> Outcome<T, E> {
+  :replied(call() catch failure { return :refused(failure) })
+}
+
+pub fn me_keeps_secrets(one: State, other: State, user: User) -> ProofOnly<Bool> fails nothing {
+  proved require look_alike(one, other, user)
+  claim result
+
+  (first, second) = (outcome(() => account.me(user, one)), outcome(() => account.me(user, other)))
+  proof_only(identical(first, second))
+}
+
+pub fn list_keeps_secrets(one: State, other: State, user: User) -> ProofOnly<Bool> fails nothing {
+  proved require look_alike(one, other, user)
+  claim result
+
+  (first, second) =
+    (outcome(() => practice.list(user, one)), outcome(() => practice.list(user, other)))
+  proof_only(identical(first, second))
+}
+
+pub fn board_keeps_secrets(one: State, other: State, user: User, id: Text) -> ProofOnly<Bool>
+    fails nothing {
+  proved require look_alike(one, other, user)
+  claim result
+
+  prove is_puzzle_alike(one, other, user.id, id)
+  first = outcome(() => practice.board(user, one, id))
+  second = outcome(() => practice.board(user, other, id))
+  proof_only(identical(first, second))
+}
+
+// Whether a try is refused, and why, tells her nothing. All that she learns is its pointer.
+pub fn check_keeps_secrets(
+  edit one: State,
+  edit other: State,
+  edit tx: Tx,
+  user: User,
+  id: Text,
+  program: List<Text>,
+) -> ProofOnly<Bool> fails nothing {
+  proved require look_alike(one, other, user)
+  claim result
+
+  prove is_puzzle_alike(one, other, user.id, id)
+  first = refusal_of_check(user, edit one, edit tx, id, program)
+  second = refusal_of_check(user, edit other, edit tx, id, program)
+  prove identical(first, second)
+  spec is_told_apart = first is none
+    and one.saved_work(id, user.id)?.latest.mistake?.hint()
+      != other.saved_work(id, user.id)?.latest.mistake?.hint()
+  prove is_told_apart or is_puzzle_alike(one, other, user.id, id)
+  prove every rest: Text { rest == id or is_puzzle_alike(one, other, user.id, rest) }
+  proof_only(identical(first, second) and (is_told_apart or look_alike(one, other, user)))
+}
+
+// The pointer that's saved comes from the answer and her program alone.
+fn refusal_of_check(
+  user: User,
+  edit db: State,
+  edit tx: Tx,
+  id: Text,
+  program: List<Text>,
+) -> Refusal? {
+  spec was = (old db).saved_work(id, user.id)
+  claim if result is not none { identical(db.saved_work(id, user.id), was) }
+  claim if result is none {
+    (old db).saved_answer(id) is some(answer)
+      and db.saved_work(id, user.id) is some(now)
+      and identical(now.removals, was?.removals else [])
+      and identical(now.latest.program, program)
+      and if was is some(work) and work.latest.program == program {
+        identical(now.latest, work.latest)
+      } else {
+        now.latest.number == (was?.latest.number else 0) + 1
+          and identical(now.latest.mistake, feedback.find_mistake(answer, program))
+      }
+  }
+
+  practice.check(user, edit db, edit tx, id, program) catch refusal {
+    return match refusal {
+      CallError(e) => Refusal.call(e)
+      error.Error(e) => Refusal.server(e)
+    }
+  }
+
+  none
+}
+
+// The same goes for help. All that she learns is the decoy that was removed.
+pub fn help_keeps_secrets(
+  edit one: State,
+  edit other: State,
+  user: User,
+  id: Text,
+) -> ProofOnly<Bool> fails nothing {
+  proved require look_alike(one, other, user) and one.is_valid() and other.is_valid()
+  claim result
+
+  prove is_puzzle_alike(one, other, user.id, id)
+  first = refusal_of_help(user, edit one, id)
+  second = refusal_of_help(user, edit other, id)
+  prove identical(first, second)
+  spec is_told_apart = first is none
+    and decoy((old one).saved_answer(id), (old one).saved_work(id, user.id))
+      != decoy((old other).saved_answer(id), (old other).saved_work(id, user.id))
+  prove is_told_apart or is_puzzle_alike(one, other, user.id, id)
+  prove every rest: Text { rest == id or is_puzzle_alike(one, other, user.id, rest) }
+  proof_only(identical(first, second) and (is_told_apart or look_alike(one, other, user)))
+}
+
+fn refusal_of_help(user: User, edit db: State, id: Text) -> Refusal? {
+  spec was = (old db).saved_work(id, user.id)
+  claim if result is not none { identical(db.saved_work(id, user.id), was) }
+  claim if result is none {
+    (old db).saved_answer(id) is some(answer)
+      and was is some(work)
+      and pile.next_decoy(answer, work.removed_lines(), work.latest.program) is some(line)
+      and db.saved_work(id, user.id) is some(now)
+      and identical(now.latest, work.latest)
+      and identical(now.removals, work.removals + [Removal { line, after_try: work.latest.number }])
+  }
+
+  practice.remove_decoy(user, edit db, id) catch refusal {
+    return match refusal {
+      CallError(e) => Refusal.call(e)
+      error.Error(e) => Refusal.server(e)
+    }
+  }
+
+  none
+}
+
+// She only gets a pointer that isn't counted once she has solved the puzzle.
+pub fn try_out_keeps_secrets(
+  one: State,
+  other: State,
+  user: User,
+  id: Text,
+  program: List<Text>,
+) -> ProofOnly<Bool> fails nothing {
+  proved require look_alike(one, other, user)
+  claim result
+
+  prove is_puzzle_alike(one, other, user.id, id)
+  first = outcome(() => practice.try_out(user, one, id, program))
+  second = outcome(() => practice.try_out(user, other, id, program))
+  spec has_solved = one.saved_work(id, user.id) is some(work) and work.latest.mistake is none
+  proof_only(
+    identical(first, second)
+      or (has_solved
+        and first is :replied(_)
+        and second is :replied(_)
+        and pointer(one.saved_answer(id), program) != pointer(other.saved_answer(id), program))
+  )
+}
