@@ -1,6 +1,6 @@
 import calls { Edit }
 import server/access_test { Customer }
-import server/scenarios { anonymous }
+import server/scenarios { anonymous, TestClient }
 import server/two_worlds
 import ../share/puzzle_form { PuzzleForm, tea_form }
 import ../share/solution { Solution, Step }
@@ -47,9 +47,30 @@ test "a learner can't tell that a hidden puzzle exists" with scenarios {
   })
 }
 
-// The two puzzles have the same lines, and her try gets the same pointer in each. But in one,
-// "pour" is too early, and in the other it's a decoy. Further tries and help are meant to tell her
-// more.
+// ## The answer
+// secrecy.stet proves this of the exports. These tests cover the whole server, with its routes and
+// its encoding.
+
+// Ann plays `scene` on the puzzle about tea, and on one with the same lines but another answer.
+fn compare_with_tea(other_answer: Solution, except: [Str], scene: concurrent fn(TestClient, Str)) {
+  other = PuzzleForm.of(tea_form().title, tea_form().task, other_answer)
+  two_worlds.run(play, worlds => {
+    (id, admin, ann) = (published(), signed_in("admin"), joined("ann"))
+    _ = worlds.secretly_either(
+      owner: admin,
+      outsiders: [copy ann, anonymous()],
+      () => admin.post_call(Server.puzzles.update(id, Edit.of(tea_form(), tea_form()))),
+      () => admin.post_call(Server.puzzles.update(id, Edit.of(tea_form(), other))),
+    )
+    scene(ann, id)
+  }, except: except)
+}
+
+// Tries and help that are made up are meant to tell her more, so these scenes choose their own.
+const tries_and_help: [Str] = ["POST /_calls/practice/check", "POST /_calls/practice/remove_decoy"]
+
+// Her try gets the same pointer in each. But in one, "pour" is too early, and in the other it's a
+// decoy.
 test "a learner can't tell what the constraints or the decoys are" with scenarios {
   set_time_limit(5m)
   other_answer = Solution {
@@ -57,21 +78,47 @@ test "a learner can't tell what the constraints or the decoys are" with scenario
     decoys: ["bag in cup", "pour"],
   }
 
-  other = PuzzleForm.of(tea_form().title, tea_form().task, other_answer)
-  two_worlds.run(
-    play,
-    worlds => {
-      (id, admin, ann) = (published(), signed_in("admin"), joined("ann"))
-      _ = worlds.secretly_either(
-        owner: admin,
-        outsiders: [copy ann, anonymous()],
-        () => admin.post_call(Server.puzzles.update(id, Edit.of(tea_form(), tea_form()))),
-        () => admin.post_call(Server.puzzles.update(id, Edit.of(tea_form(), other))),
-      )
-      check_each(ann, id, [correct.reversed()])
-    },
-    except: ["POST /_calls/practice/check", "POST /_calls/practice/remove_decoy"],
-  )
+  compare_with_tea(other_answer, tries_and_help, (ann, id) => check_each(ann, id, [
+    correct.reversed(),
+  ]))
+}
+
+// Only "freeze" is a decoy in both.
+test "help and refusals don't tell a learner which decoy is left" with scenarios {
+  set_time_limit(5m)
+  other_answer = Solution {
+    steps: ["add salt", "boil kettle", "bag in cup", "fill kettle"].map(text => Step { text }),
+    decoys: ["pour", "freeze"],
+  }
+
+  compare_with_tea(other_answer, tries_and_help, (ann, id) => {
+    expect ask_for_help(ann, id) fails _
+    check_each(ann, id, [["freeze"]])
+    ask_for_help(ann, id)
+    expect ask_for_help(ann, id) fails _
+    expect check_each(ann, id, [["freeze"]]) fails _
+    expect check_each(ann, id, [["pour", "pour"]]) fails _
+    expect check_each(ann, id, [["add salt", "add salt"]]) fails _
+    check_each(ann, id, [correct.reversed()])
+  })
+}
+
+// Both accept the same programs, so no try or help is let off. A mentor would be told that "pour"
+// came before "bag in cup" in one, and before "boil kettle" in the other.
+test "no try tells a learner how the mentor wrote the constraints" with scenarios {
+  set_time_limit(5m)
+  steps = [
+    Step { text: "bag in cup" },
+    Step { text: "fill kettle" },
+    Step { text: "boil kettle", after: [1] },
+    Step { text: "pour", after: [0, 1, 2] },
+  ]
+
+  compare_with_tea(Solution { ..solution.tea, steps }, [], (ann, id) => {
+    check_each(ann, id, [["boil kettle"], correct.reversed()])
+    ask_for_help(ann, id)
+    check_each(ann, id, [["pour"]])
+  })
 }
 
 test "a learner can't tell what another has tried, or whether she had help" with scenarios {
