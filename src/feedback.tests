@@ -58,6 +58,16 @@ test "no line is named if either of two would do" {
   expect find_mistake(two_claps, ["jump", "clap", "clap", "hop"]) == Mistake.too_early(2, "hop")
 }
 
+test "the awaited line is found among the most identical lines that a puzzle can have" {
+  hops = List.filled(14, Step { text: "hop" })
+  answer = Solution {
+    steps: [Step { text: "stand" }] + hops + [Step { text: "clap", after: [0, 14] }],
+  }
+
+  half = List.filled(7, Text("hop"))
+  expect find_mistake(answer, half + ["clap", "stand"] + half) == Mistake.too_early(7, "stand")
+}
+
 test "a learner can't tell a decoy from a line that's too early" {
   expect Mistake.spare(2).hint() == Mistake.too_early(2, "boil kettle").hint()
   expect Mistake.spare(2).hint() == Mistake.out_of_order(2).hint()
