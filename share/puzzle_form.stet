@@ -106,7 +106,6 @@ fn step_of(lines: [ProgramLine], at: Int) -> Step {
   after = lines[at].after.map(id => position_above(lines, at, id))
   text = tidied(lines[at].text) else fail bad_length()
   ordered = Set.of(after).keys().sorted()
-  prove every other in ordered { after.has(other) }
   prove every other in after { 0 <= other < at and lines[at].after.has(lines[other].id) }
   Step { text, after: ordered }
 }

@@ -70,6 +70,7 @@ pub fn fit(answer: Solution, program: [Text]) -> Fit {
   var possible: List<Placed> = [0]
   proof starts_with_nothing(answer)
   for at, line in program {
+    // The sets stand for just the ways to read the lines so far.
     invariant not possible.is_empty() and are_readings(answer, program[..at], possible)
 
     next = advance(answer, possible, line)
@@ -100,6 +101,7 @@ fn held_up_by(answer: Solution, placed: Placed, needs: Text) -> Placed {
 
   var held: Placed = 0
   for at, step in answer.steps {
+    // One pass is enough, since a step only comes after those above it.
     invariant are_held_up(answer, placed, needs, held)
 
     if is_placed(placed, at) { continue }

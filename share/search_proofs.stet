@@ -36,20 +36,12 @@ spec fn are_successors(answer: Solution, possible: [Placed], line: Str, next: [P
     }
 }
 
-proof fn starts_with_nothing(answer: Solution) {
-  claim are_readings(answer, [], [0])
-
-  prove answer.is_reading([], []) and has_same_steps(0, [])
-}
+proof fn starts_with_nothing(answer: Solution) { claim are_readings(answer, [], [0]) }
 
 // A way to read a program is also a way to read its beginning.
 proof fn beginnings_fit(answer: Solution, program: [Text], size: Int) {
   require 0 <= size <= program.size
   claim if answer.can_begin_with(program) { answer.can_begin_with(program[..size]) }
-
-  prove every order: List<Int> {
-    if answer.is_reading(program, order) { answer.is_reading(program[..size], order[..size]) }
-  }
 }
 
 // One more step extends a reading just when `can_follow` says so.
@@ -90,6 +82,7 @@ proof fn advance_keeps_readings(
       }
     }
   } by {
+    // This ties the code's test to the definition of a reading.
     extends_reading(answer, program, order, placed, step)
   }
 
@@ -127,10 +120,7 @@ proof fn gets_past_hold_up(
   require is_placed(held, order[at])
   claim any between in from..=at { program[between] == needs }
 
-  prove at >= from
-
   if program[at] != needs {
-    prove any before in 0..at { is_placed(held, order[before]) }
     prove every before in 0..at {
       if is_placed(held, order[before]) {
         any between in from..=before { program[between] == needs }
@@ -155,8 +145,6 @@ proof fn waits_in_reading(
   require every placed in possible { waits_for(answer, placed, program[at], needs) }
   claim program[from..at].has(needs)
 
-  prove answer.is_reading(program[..from], order[..from])
-  prove any placed in possible { has_same_steps(placed, order[..from]) }
   prove not order[..from].has(order[at])
   prove every placed in possible {
     if has_same_steps(placed, order[..from]) { program[from..at].has(needs) }

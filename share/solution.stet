@@ -100,9 +100,6 @@ pub proof fn whole_program_is_solved(answer: Solution, program: [Text]) {
     program.count_of(step.text) >= answer.copies_needed(step.text)
   } {
     uses_only_needed_lines(answer, program)
-    prove every line in texts { program.count_of(line) == texts.count_of(line) }
-    prove every line in program { texts.has(line) }
     prove is_permutation(program, texts)
-    permutation_size(program, texts)
   }
 }

@@ -9,12 +9,7 @@ proof fn counts_steps(answer: Solution, program: [Text], order: [Int], line: Tex
   texts = answer.steps.map(step => step.text)
   used = order.filter(step => texts.get(step) == line)
   all = range_list(0, texts.size).filter(step => texts.get(step) == line)
-  prove order.all_distinct(step => step)
-  prove every size in 0..=order.size {
-    order[..size].filter(step => texts.get(step) == line).all_distinct(step => step)
-  }
 
-  prove used.all_distinct(step => step)
   prove every step in used {
     0 <= step < texts.size and range_list(0, texts.size)[step] == step and all.has(step)
   }

@@ -89,7 +89,6 @@ fn shuffled_stacks(lines: [Text], removed: [Text], seed: Str) -> List<Stack> {
   var stacks = List<Stack>()
   for at, line in lines {
     invariant are_tidy(stacks)
-    invariant every stack in stacks { lines[..at].has(stack.line) }
     invariant every text: Text {
       copies_in(stacks, text)
         == if lines[..at].has(text) {

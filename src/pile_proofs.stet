@@ -11,8 +11,6 @@ proof fn fits_in_size(stacks: [Stack], program: [Text]) {
     others = stacks[..stacks.size - 1]
     rest = program.filter(line => line != last.line)
     prove program.size == rest.size + program.count_of(last.line)
-    prove copies_in(others, last.line) == 0
-    prove every line in rest { rest.count_of(line) <= copies_in(others, line) }
     fits_in_size(others, rest)
   }
 }
@@ -29,7 +27,6 @@ proof fn is_no_longer(some_lines: [Text], lines: [Text]) {
     (rest, others) = (some_lines.filter(line => line != last), lines.filter(line => line != last))
     prove some_lines.size == rest.size + some_lines.count_of(last)
     prove lines.size == others.size + lines.count_of(last)
-    prove every line in rest { rest.count_of(line) <= others.count_of(line) }
     is_no_longer(rest, others)
   }
 }

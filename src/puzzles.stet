@@ -66,9 +66,6 @@ export mutation update(
 
   // Each learner's work stays valid, since an answer that has been tried is put back as it was.
   prove if db.has_been_tried(id) { identical(db.saved_answer(id), some(answer)) }
-  prove every key: (Text, Text) {
-    if key.0 == id and db.work.row(key) is not none { db.has_been_tried(id) }
-  }
 
   db.put_puzzle(id, Puzzle { ..saved, title, task }, answer)
   PuzzleForm.of(title, task, answer)

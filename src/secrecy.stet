@@ -121,7 +121,6 @@ pub fn check_keeps_secrets(
   spec is_told_apart = first is none
     and one.saved_work(id, user.id)?.latest.mistake?.hint()
       != other.saved_work(id, user.id)?.latest.mistake?.hint()
-  prove is_told_apart or is_puzzle_alike(one, other, user.id, id)
   prove every rest: Text { rest == id or is_puzzle_alike(one, other, user.id, rest) }
   proof_only(identical(first, second) and (is_told_apart or look_alike(one, other, user)))
 }
@@ -177,7 +176,6 @@ pub fn help_keeps_secrets(
     and decoy((old one).saved_answer(id), (old one).saved_work(id, user.id))
       != decoy((old other).saved_answer(id), (old other).saved_work(id, user.id))
   prove is_told_apart or is_puzzle_alike(one, other, user.id, id)
-  prove every rest: Text { rest == id or is_puzzle_alike(one, other, user.id, rest) }
   proof_only(identical(first, second) and (is_told_apart or look_alike(one, other, user)))
 }
 

@@ -83,6 +83,8 @@ pub State is saved_state.Stored {
     ) and answers.all_changes(before.answers, (id, _, _) => puzzles.has(id) == answers.has(id))
     kept_pairs = checks.keeps_rule("a puzzle and its answer are saved together", are_paired)
     proved require kept_pairs
+
+    // The proof that a start is valid needs this step and the two below, to follow the guards.
     prove if checks.have_passed() { are_paired }
 
     // Only a start has to test every row, since each change is proved to keep them valid.
