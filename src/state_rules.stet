@@ -173,7 +173,8 @@ fn is_fairly_judged(answer: Solution, was: Progress?, new_work: Progress?) -> Bo
   now.latest == was?.latest or now.is_solved() == search.accepts(answer, now.latest.program)
 }
 
-// `find_mistake` is proved to say only what's true of the program.
+// `find_mistake` is proved to say only what's true of the program. A try with no mistake is left to
+// `is_fairly_judged`, which saves a search.
 fn has_true_mistake(answer: Solution, was: Progress?, new_work: Progress?) -> Bool {
   claim if result
       and new_work is some(now)
@@ -184,6 +185,7 @@ fn has_true_mistake(answer: Solution, was: Progress?, new_work: Progress?) -> Bo
 
   now = new_work else return true
   now.latest == was?.latest
+    or now.latest.mistake is none
     or now.latest.mistake == feedback.find_mistake(answer, now.latest.program)
 }
 
