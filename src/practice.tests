@@ -2,7 +2,7 @@ import calls { Edit, Seen }
 import tasks
 import test_tabs { open_tab }
 import server/scenarios { TestClient, anonymous, kill, start }
-import ../share/puzzle_form { PuzzleForm }
+import ../share/puzzle_form { PuzzleForm, tea_form }
 import ./account { join_by_form, joined, signed_in }
 import ./main { play }
 import ./puzzles { published }
@@ -137,5 +137,17 @@ test "once a puzzle has been tried, only its wording can change" with scenarios 
     })))
 
     expect board_of(ann, id).title == "Chai" and board_of(ann, id).tries == 1
+  })
+}
+
+test "a tried puzzle can be renamed, even if a line was pasted with a hidden space" with scenarios {
+  play(() => {
+    var pasted = tea_form()
+    pasted.lines[0].text = "fill cafetie\u{200b}\u{300}re"
+    (id, ann, admin) = (published(pasted), joined("ann"), signed_in("admin"))
+    check_each(ann, id, [["pour"]])
+    shown = admin.send(Server.puzzles.get(id)).form
+    _ = admin.send(Server.puzzles.update(id, Edit.of(shown, PuzzleForm { ..shown, title: "Chai" })))
+    expect board_of(ann, id).title == "Chai"
   })
 }
