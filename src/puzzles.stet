@@ -54,6 +54,15 @@ export mutation update(
     }
   }
 
+  // A puzzle that has been tried can always be reworded, whatever its saved lines are.
+  claim if (old db).has_been_tried(id)
+      and (old db).puzzles.row(id) is some(was)
+      and (old db).saved_answer(id) is some(kept)
+      and change.over(PuzzleForm.of(was.title, was.task, kept)) returns typed
+      and typed == PuzzleForm.of(typed.title, typed.task, kept) {
+    succeeds and db.puzzles.row(id) == Puzzle { ..was, title: typed.title, task: typed.task }
+  }
+
   (saved, saved_answer) = access.puzzle_with_answer(db, mentor, id)
   PuzzleForm { title, task, lines, decoys } =
     change.over(PuzzleForm.of(saved.title, saved.task, saved_answer))
