@@ -50,7 +50,13 @@ export mutation update(
 ) -> PuzzleForm {
   claim if succeeds {
     db.saved_answer(id) is some(now) and any shown: PuzzleForm {
-      change.over(shown) returns typed and is_as_marked(now, typed.lines, typed.decoys)
+      change.over(shown) returns typed
+        and if (old db).has_been_tried(id) {
+          typed == PuzzleForm.of(typed.title, typed.task, now)
+            or is_as_marked(now, typed.lines, typed.decoys)
+        } else {
+          is_as_marked(now, typed.lines, typed.decoys)
+        }
     }
   }
 
@@ -64,8 +70,15 @@ export mutation update(
   }
 
   (saved, saved_answer) = access.puzzle_with_answer(db, mentor, id)
-  PuzzleForm { title, task, lines, decoys } =
-    change.over(PuzzleForm.of(saved.title, saved.task, saved_answer))
+  form = change.over(PuzzleForm.of(saved.title, saved.task, saved_answer))
+  PuzzleForm { title, task, lines, decoys } = form
+
+  // Lines that have been tried aren't tidied again, since that might change them.
+  if db.has_been_tried(id) and form == PuzzleForm.of(title, task, saved_answer) {
+    db.puzzles.put(id, Puzzle { ..saved, title, task })
+    return form
+  }
+
   answer = solution_of(lines, decoys)
   if db.has_been_tried(id) and answer != saved_answer {
     fail calls.invalid(
