@@ -151,3 +151,14 @@ test "a tried puzzle can be renamed, even if a line was pasted with a hidden spa
     expect board_of(ann, id).title == "Chai"
   })
 }
+
+test "lines that look the same are interchangeable, though one was pasted with a hidden mark"
+    with scenarios {
+  play(() => {
+    var pasted = tea_form()
+    pasted.decoys[0].text = "pour\u{200e}"
+    (id, ann) = (published(pasted), joined("ann"))
+    pours = board_of(ann, id).pile.stacks.filter(stack => stack.line.starts_with("pour"))
+    expect pours.map(stack => (stack.line, stack.copies)) == [("pour", 2)]
+  })
+}
