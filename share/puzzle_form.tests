@@ -39,6 +39,58 @@ test "lines that look the same become the same" {
   expect tidied("\u{a0}\u{200b}") is none
 }
 
+// Unicode's own lists of the characters that aren't drawn, apart from spaces.
+fn unseen_characters() -> List<Char> {
+  every_character = List.filled_by(0xe1000, code => code).filter_map(code => Char.of(code))
+  every_character.filter(it => {
+    unicode.is_default_ignorable(it) or (unicode.category(it) is :control and not it.is_space())
+  })
+}
+
+test "no character that can't be seen sets a line apart, or counts as a line" {
+  for unseen in unseen_characters() {
+    for typed in ["{unseen}say café", "say {unseen} café", "say cafe{unseen}\u{301}"] {
+      expect tidied(typed) == "say café"
+    }
+
+    expect tidied("hop{unseen}") == "hop" and tidied("{unseen}{unseen}") is none
+  }
+}
+
+test "emoji and joined letters keep the marks that shape them" {
+  typed = each(
+    "draw ❤\u{fe0f}",
+    "call 👩\u{200d}🚀",
+    "wave 🏳\u{fe0f}\u{200d}🌈",
+    "wave 🏴\u{e0067}\u{e0062}\u{e0077}\u{e006c}\u{e0073}\u{e007f}",
+    "press 1\u{fe0f}\u{20e3}",
+    "می\u{200c}رود",
+  )
+
+  expect tidied(typed) == Text(typed)
+}
+
+table Piece | text: Str {
+  letter    | "e"
+  digit     | "1"
+  kelvin    | "\u{212a}"
+  emoji     | "❤"
+  accent    | "\u{301}"
+  cedilla   | "\u{327}"
+  space     | " "
+  wide      | "\u{2003}"
+  hidden    | "\u{200b}"
+  direction | "\u{200e}"
+  joiner    | "\u{200d}"
+  selector  | "\u{fe0f}"
+}
+
+test "a tidy line stays as it is, however its accents are encoded" (pieces: List<Piece>) {
+  typed = pieces.map(piece => piece.text).join("")
+  expect tidied(unicode.nfd(typed)) == tidied(typed)
+  if tidied(typed) is some(tidy) { expect tidied(tidy) == tidy }
+}
+
 test "a line that grows too long as it's tidied is refused" {
   long: LineText = "\u{958}".repeat(120)  // Each of these becomes two characters.
   expect solution_of([line(0, "a"), line(1, long)], []) fails e and e.message.contains("1 to 120")
