@@ -26,7 +26,8 @@ The rules:
 
 ## Other rules
 - A puzzle has 2 to 16 needed lines and up to 8 decoys. A line has up to 120 characters.
-- Lines are identical if they differ only in spacing, or in how an accent is encoded. Capitals matter.
+- Lines are identical if they differ only in the amount of space around their words, in how an accent is encoded, or in characters that can't be seen. Those are dropped, except for the marks that shape an emoji or a joined letter, which stay after any character that isn't ASCII. Capitals matter, and so do letters from different alphabets that look alike.
+- A puzzle that has been tried keeps its lines exactly as they were saved. A copy's are tidied when it's saved in the editor.
 - A mentor writes the lines in one order that works, so a line can only be made to come after lines above it. Constraints can't form a circle.
 - A line that ends in a colon indents those below it, until one that begins with "end", "otherwise" or "else". That's only for show, and isn't judged.
 - A learner is told how many lines the program needs. Each learner gets her own shuffle, which takes no account of the answer.

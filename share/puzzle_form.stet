@@ -125,17 +125,30 @@ fn position_above(lines: [ProgramLine], at: Size, id: Int) -> Int {
 
 // Lines that look the same have to be the same text, or they wouldn't be interchangeable.
 fn tidied(line: Str) -> LineText? {
-  var spaced = ""
+  var spaced = "", previous = ' '
   for character in unicode.nfc(line).chars {
-    if character is '\u{ad}' | '\u{200b}' | '\u{2060}' | '\u{feff}' { continue }  // invisible
-    if unicode.trim("{character}").is_empty() {
-      spaced.add(" ")
-    } else {
-      spaced.push_char(character)
-    }
+    if is_unseen(character) and not shapes(previous, character) { continue }
+    previous = if character.is_space() { ' ' } else { character }
+    spaced.push_char(previous)
   }
 
-  LineText.of(spaced.words().list().join(" "))
+  // Dropping a character may have brought an accent next to its letter.
+  LineText.of(unicode.nfc(spaced).words().list().join(" "))
+}
+
+fn is_unseen(character: Char) -> Bool {
+  unicode.is_default_ignorable(character)
+    or (unicode.category(character) is :control and not character.is_space())
+}
+
+// Joiners, variation selectors and tags change how an emoji or a joined letter is drawn.
+fn shapes(previous: Char, mark: Char) -> Bool {
+  match mark {
+    '\u{fe0f}' if previous is '0'..='9' | '#' | '*' => true  // as in a keycap
+    '\u{200c}' | '\u{200d}' | '\u{180b}'..='\u{180f}' => Int(previous) > 127
+    '\u{fe00}'..='\u{fe0f}' | '\u{e0020}'..='\u{e01ef}' => Int(previous) > 127
+    else => false
+  }
 }
 
 fn bad_length() -> calls.CallError {
