@@ -139,3 +139,12 @@ test "the first screen shows how far a learner has got, and where to go next" {
     expect tab.address() == "/puzzles/{ids[0]}" and program(tab).is_empty()
   })
 }
+
+test "a program that hasn't been checked is still there after a reload" {
+  play(() => {
+    tab = joined("ann").open_tab("/puzzles/{published()}")
+    pick(tab, poured_early)
+    tab.reload()
+    expect program(tab) == poured_early
+  })
+}
