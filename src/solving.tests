@@ -1,7 +1,7 @@
 // A learner solves puzzles through the page.
 import test_tabs { BrowserTab, css }
 import server/scenarios { becomes_true, wait }
-import ./account { joined, signed_in }
+import ./account { joined, sign_in_by_form, signed_in }
 import ./main { play }
 import ./practice { ask_for_help, check_each, correct, poured_early, salted }
 import ./puzzles { published }
@@ -146,5 +146,73 @@ test "a program that hasn't been checked is still there after a reload" {
     pick(tab, poured_early)
     tab.reload()
     expect program(tab) == poured_early
+  })
+}
+
+type Change = pick | move | put_back | start_over
+type Break = reload | other_puzzle | new_tab | hidden_for_a_while
+
+test "whatever she has done since her last check outlasts any break" {
+  set_time_limit(3m)
+  play(() => {
+    (id, other_id, ann) = (published(), published(), joined("ann"))
+    var tab = ann.open_tab("/puzzles/{id}")
+    pick(tab, poured_early)
+    tab.click("Check my program")
+    for change in Change.all {
+      match change {
+        :pick => tab.click("Pick freeze")
+        :move => tab.click("Move up line 2, fill kettle")
+        :put_back => tab.click("Put back line 3, pour")
+        :start_over => tab.click("Start over")
+      }
+
+      hers = program(tab)
+      for pause in Break.all {
+        match pause {
+          :reload => tab.reload()
+          :other_puzzle => {
+            tab.visit("/puzzles/{other_id}")
+            expect program(tab).is_empty()
+            tab.back()
+          }
+          :new_tab => {
+            tab.close()
+            tab = ann.open_tab("/puzzles/{id}")
+          }
+          :hidden_for_a_while => for is_published in [false, true] {
+            signed_in("admin").send(Server.puzzles.set_published(id, is_published))
+            expect becomes_true(15s, () => tab.is_visible("Your program") == is_published)
+          }
+        }
+
+        wait(1s)
+        expect program(tab) == hers
+      }
+    }
+  })
+}
+
+test "a program that she has checked gives way to a later try on another device" {
+  play(() => {
+    (id, ann) = (published(), joined("ann"))
+    tab = ann.open_tab("/puzzles/{id}")
+    pick(tab, salted)
+    tab.click("Check my program")
+    check_each(ann, id, [poured_early])
+    tab.reload()
+    expect program(tab) == poured_early
+  })
+}
+
+test "a program isn't left on a shared computer once she has signed out" {
+  play(() => {
+    (id, _) = (published(), joined("bo"))
+    tab = joined("ann").open_tab("/puzzles/{id}")
+    pick(tab, correct)
+    tab.click("Sign out")
+    sign_in_by_form(tab, each("bo", "ann"), "a-password")
+    tab.visit("/puzzles/{id}")
+    expect tab.is_visible("0 of 4 lines")
   })
 }
