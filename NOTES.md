@@ -39,7 +39,8 @@ The rules:
 - A new puzzle is hidden until a mentor publishes it. Published puzzles are numbered from the oldest, and can be done in any order.
 - The sample puzzles can only be added while the club has none.
 - Someone who is disabled or becomes a mentor is still listed under the puzzles that she tried. A mentor who is made a learner counts like any other, whatever answers she has seen.
-- Signing out erases a mentor's unsaved puzzle from that device.
+- A program that a learner hasn't checked yet is kept on her device, unless it's only practice.
+- Signing out erases that, and a mentor's unsaved puzzle, from the device.
 - Hiding a puzzle keeps its results, and publishing it again brings back each learner's progress.
 - Mistakes are ranked by how many learners made them, and then by how often. Each wrong try counts for the one mistake that was pointed out.
 - Mentors read "Placed X before Y" only if, after the lines above it, no correct program gets to X without another Y first. Where identical lines leave a choice of what to put first, they read "Placed X too early".

@@ -216,3 +216,30 @@ test "a program isn't left on a shared computer once she has signed out" {
     expect tab.is_visible("0 of 4 lines")
   })
 }
+
+test "a learner can solve a puzzle in a browser that stores nothing" {
+  play(() => {
+    tab = joined("ann").open_tab("/puzzles/{published()}")
+    tab.set_storage_full(true)
+    pick(tab, poured_early)
+    tab.click("Check my program")
+    tab.click("Move down line 3, pour")
+    expect program(tab) == correct
+    tab.click("Check my program")
+    expect tab.is_visible("You solved it unaided!")
+  })
+}
+
+test "a change that's made while a check is on its way is kept" {
+  play(() => {
+    tab = joined("ann").open_tab("/puzzles/{published()}")
+    pick(tab, poured_early)
+    tab.set_network(:late_request(3s))
+    tab.click("Check my program")
+    tab.click("Move down line 3, pour")
+    tab.set_network(:ok)
+    expect not tab.is_visible("1 try")
+    wait(45s)
+    expect tab.is_visible("1 try") and program(tab) == correct
+  })
+}

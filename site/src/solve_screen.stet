@@ -1,5 +1,6 @@
 // One puzzle, as a learner sees it. A mentor can try it here too.
 import icons { Icon }
+import storage
 import widgets/dialog
 import ../../src/account
 import ../../src/practice { Board, Verdict }
@@ -14,6 +15,15 @@ view SolveScreen(id: Text) at "/puzzles/{id}" in Shell {
   live next_id =
     @cards.first_where(card => card.id != id and card.standing is :untried | :trying)?.id
   var is_practicing = false
+
+  // Her program, if she has changed it since her last check. It's erased when she signs out.
+  live unchecked = storage.slot<List<Text>?>("program {id}", none)
+
+  fn check(program: List<Text>) {
+    sent = copy @unchecked.value
+    await Server.practice.check(id, program)
+    if @unchecked.value == sent { @unchecked.set(none) }
+  }
 
   <title>{@board.title}</title>
   if @me.is_mentor {
@@ -37,9 +47,11 @@ view SolveScreen(id: Text) at "/puzzles/{id}" in Shell {
   } else if @board.standing is :untried | :trying {
     <Workbench
       pile={@board.pile}
+      picked={@unchecked.value else (@board.latest?.program else [])}
       verdict={@board.latest}
       removed={@board.removed}
-      on.check={await Server.practice.check(id, value)}
+      on.change={@unchecked.set(value)}
+      on.check={await check(value)}
     >
       <HelpButton id={id} board={@board}/>
     </Workbench>
@@ -77,13 +89,16 @@ view HelpButton(id: Text, board: Board) {
 
 // The server judges these programs, but doesn't save them.
 view Practice(id: Text, board: Board, children: view()) {
+  var picked = List<Text>()
   var verdict: Verdict? = none
 
   <p class="alert">children()</p>
   <Workbench
     pile={board.pile}
+    picked={@picked}
     verdict={@verdict}
     removed={board.removed}
+    on.change={@picked = value}
     on.check={@verdict = await Server.practice.try_out(id, value)}
   />
 }

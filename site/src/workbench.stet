@@ -7,28 +7,29 @@ import ../../src/pile { Pile, Stack }
 import ../../src/practice { Verdict }
 import ./program { limited_to, Row, rows, standing_hint }
 
-// `verdict` is for the program that was last checked, which is also the one to start from.
+// `picked` is her program as it stands, and `verdict` is for the one that was last checked.
 // `children` go beside the button that checks.
 pub view Workbench(
   pile: Pile,
+  picked: [Text],
   verdict: Verdict?,
   removed: [Text],
+  on.change: List<Text>,
   on.check: List<Text>,
   children: view(),
 ) {
-  var picked: List<Text> = verdict?.program else []
-  live lines = limited_to(@picked, pile)
+  live lines = limited_to(picked, pile)
   live hint = if verdict is some(it) { standing_hint(it, @lines) } else { none }
 
   fn move(from: Int, to: Int) {
     if not (0 <= from < @lines.size and 0 <= to < @lines.size) { return }
     var moved = copy @lines
     moved.insert(to, moved.remove(from))
-    @picked = moved
+    on.change(moved)
   }
 
   fn put_back(id: Str) {
-    @picked = rows(@lines).filter(row => row.id != id).map(row => row.line)
+    on.change(rows(@lines).filter(row => row.id != id).map(row => row.line))
   }
 
   <div class="workbench">
@@ -43,7 +44,7 @@ pub view Workbench(
             stack={stack}
             left={stack.copies - copies(@lines, stack.line)}
             is_missing={@hint is some(:missing(line)) and line == stack.line}
-            on.pick={@picked = @lines + [stack.line]}
+            on.pick={on.change(@lines + [stack.line])}
           />
         }
       </ul>
@@ -102,7 +103,7 @@ pub view Workbench(
           "Check my program"
         </button>
         children()
-        <button class="ghost end" disabled={@lines.is_empty()} on.click={@picked = []}>
+        <button class="ghost end" disabled={@lines.is_empty()} on.click={on.change([])}>
           "Start over"
         </button>
       </footer>
