@@ -5,9 +5,10 @@ import ../share/puzzle_form { PuzzleForm }
 import ./account { joined, signed_in }
 import ./feedback { two_claps }
 import ./main { play }
-import ./practice { check_each, correct, salted }
+import ./practice { check_each, correct, poured_early, salted }
 import ./puzzles { published }
 import ./results { busy_club }
+import ./solving { pick }
 
 with scenarios, test_tabs
 
@@ -136,5 +137,18 @@ test "the progress screen has each learner's standing on each published puzzle" 
     admin.send(Server.puzzles.set_published(id, false))
     expect becomes_true(15s, () => table_column(tab, 3) == ["0", "0", "0", "1", "0"])
     expect tab.count(css(".square")) == 5
+  })
+}
+
+test "a mentor who corrects a constraint in another tab sees her order accepted" {
+  play(() => {
+    (id, admin) = (published(), signed_in("admin"))
+    tab = admin.open_tab("/puzzles/{id}")
+    pick(tab, poured_early)
+    tab.click("Check my program")
+    editor = admin.open_tab("/puzzles/{id}/edit")
+    editor.click("Line 4 comes after line 2")
+    editor.click("Save")
+    expect becomes_true(15s, () => tab.is_visible("That order works!"))
   })
 }
