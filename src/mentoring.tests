@@ -1,7 +1,8 @@
 // A mentor looks after the club's puzzles through the page.
+import calls { Edit }
 import test_tabs { BrowserTab, css }
 import server/scenarios { becomes_true, wait }
-import ../share/puzzle_form { PuzzleForm }
+import ../share/puzzle_form { PuzzleForm, tea_form }
 import ./account { joined, signed_in }
 import ./feedback { two_claps }
 import ./main { play }
@@ -150,5 +151,42 @@ test "a mentor who corrects a constraint in another tab sees her order accepted"
     editor.click("Line 4 comes after line 2")
     editor.click("Save")
     expect becomes_true(15s, () => tab.is_visible("That order works!"))
+  })
+}
+
+type Revision = loosened | tightened | decoy_swapped | line_reworded | restored
+
+fn revised(revision: Revision) -> PuzzleForm {
+  var form = tea_form()
+  match revision {
+    :loosened => form.lines[3].after = []
+    :tightened => form.lines[2].after = [1]
+    :decoy_swapped => (form.lines[3].text, form.decoys[1].text) = ("add salt", "pour")
+    :line_reworded => form.lines[0].text = "fill the kettle"
+    :restored => {}
+  }
+
+  form
+}
+
+test "however a puzzle changes, a mentor who is trying it is told what's true now" {
+  play(() => {
+    (id, admin) = (published(), signed_in("admin"))
+    tab = admin.open_tab("/puzzles/{id}")
+    pick(tab, each(correct, poured_early, salted))
+    tab.click("Check my program")
+    for revision in Revision.all {
+      shown = admin.send(Server.puzzles.get(id)).form
+      _ = admin.send(Server.puzzles.update(id, Edit.of(shown, revised(revision))))
+      wait(5s)
+      if not tab.is_disabled("Check my program") { tab.click("Check my program") }
+      program = tab.texts(css(".placed .line"))
+      pointed_out = tab.texts(css(".pointed-out .line"))
+      match admin.send(Server.practice.try_out(id, program)).hint {
+        none => expect pointed_out.is_empty() and tab.is_visible("That order works!")
+        some(:misplaced(at)) => expect pointed_out == [program[at]]
+        some(:missing(line)) => expect pointed_out == [line]
+      }
+    }
   })
 }
