@@ -190,3 +190,16 @@ test "however a puzzle changes, a mentor who is trying it is told what's true no
     }
   })
 }
+
+test "a trial that's checked in an outage gets its verdict afterward" {
+  play(() => {
+    tab = signed_in("admin").open_tab("/puzzles/{published()}")
+    pick(tab, correct)
+    tab.set_network(:offline)
+    tab.click("Check my program")
+    wait(1m)
+    expect tab.has_text(css("body"), "can't be reached") and not tab.is_visible("That order works!")
+    tab.set_network(:ok)
+    expect becomes_true(30s, () => tab.is_visible("That order works!"))
+  })
+}

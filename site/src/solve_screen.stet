@@ -90,6 +90,7 @@ view HelpButton(id: Text, board: Board) {
 // The server judges these programs, but doesn't save them.
 view Practice(id: Text, board: Board, children: view()) {
   var picked = List<Text>()
+  var checked: List<Text>? = none
   var verdict: Verdict? = none
 
   <p class="alert">children()</p>
@@ -99,8 +100,24 @@ view Practice(id: Text, board: Board, children: view()) {
     verdict={@verdict}
     removed={board.removed}
     on.change={@picked = value}
-    on.check={@verdict = await Server.practice.try_out(id, value)}
+    on.check={@checked = value}
   />
+  if @checked is some(program) {
+    <Judge id={id} program={program} on.verdict={@verdict = value}/>
+  }
+}
+
+// Asks again whenever the puzzle changes, as when a mentor corrects it in another tab.
+view Judge(id: Text, program: List<Text>, on.verdict: Verdict?) {
+  live verdict = Server.practice.try_out(id, program)
+
+  task report {
+    restart on @verdict
+
+    on.verdict(@verdict)
+  }
+
+  if @verdict.failure is some(error) { <p class="alert danger">{error.message}</p> }
 }
 
 view Solved(board: Board, next_id: Text?, on.practice) {
