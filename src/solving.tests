@@ -1,6 +1,7 @@
 // A learner solves puzzles through the page.
 import test_tabs { BrowserTab, css }
 import server/scenarios { becomes_true, wait }
+import ../share/puzzle_form { ProgramLine, PuzzleForm, tea_form }
 import ./account { joined, sign_in_by_form, signed_in }
 import ./main { play }
 import ./practice { ask_for_help, check_each, correct, poured_early, salted }
@@ -241,5 +242,24 @@ test "a change that's made while a check is on its way is kept" {
     expect not tab.is_visible("1 try")
     wait(45s)
     expect tab.is_visible("1 try") and program(tab) == correct
+  })
+}
+
+// Publishes a puzzle that needs these lines in this order.
+pub fn published_chain(texts: [Text]) -> Text {
+  lines = List.filled_by(texts.size, id => {
+    ProgramLine { id, text: texts[id], after: if id == 0 { [] } else { [id - 1] } }
+  })
+
+  published(PuzzleForm { ..tea_form(), lines, decoys: [] })
+}
+
+test "the keyboard moves a line on past an identical one" {
+  play(() => {
+    tab = joined("ann").open_tab("/puzzles/{published_chain(["hop", "rest", "hop"])}")
+    pick(tab, ["hop", "hop", "rest"])
+    tab.press_in("Move down line 1, hop", "enter")
+    tab.press("enter")
+    expect program(tab) == ["hop", "rest", "hop"]
   })
 }
