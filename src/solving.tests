@@ -263,3 +263,18 @@ test "the keyboard moves a line on past an identical one" {
     expect program(tab) == ["hop", "rest", "hop"]
   })
 }
+
+test "every arrow moves its line one place, and the focus goes with it" {
+  play(() => {
+    var expected: List<Text> = ["hop", "hop", "rest", "hop"]
+    tab = joined("ann").open_tab("/puzzles/{published_chain(expected)}")
+    pick(tab, expected)
+    (arrow, step) = each(("Move up", -1), ("Move down", 1))
+    for from in 0..expected.size {
+      (line, to) = (copy expected[from], (from + step).clamp(0, expected.size - 1))
+      tab.press_in("{arrow} line {from + 1}, {line}", "enter")
+      expected.swap(from, to)
+      expect program(tab) == expected and tab.is_focused("{arrow} line {to + 1}, {line}")
+    }
+  })
+}
