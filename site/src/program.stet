@@ -15,7 +15,7 @@ pub fn limited_to(program: [Text], pile: Pile) -> List<Text> {
   kept
 }
 
-// A row keeps its id as it moves, so that its buttons keep the focus.
+// A row keeps its id as it moves, unless it passes an identical line.
 pub data Row { key id: Text, at: Int, line: Text, depth: Int }
 
 pub fn rows(program: [Text]) -> List<Row> {

@@ -141,22 +141,30 @@ view StackButton(stack: Stack, left: Int, is_missing: Bool, on.pick) {
 view ProgramRow(row: Row, is_last: Bool, is_misplaced: Bool, on.move: Int, on.put_back) {
   live name = "line {row.at + 1}, {row.line}"
 
+  // Identical lines trade ids as they pass each other, so the focus wouldn't follow by itself.
+  fn move(arrow: Str, step: Int) {
+    on.move(step)
+    Window.focus("{arrow}-{row.at + step}")
+  }
+
   <div class="placed" class.pointed-out={is_misplaced}>
     <span class="line-number">"{row.at + 1}"</span>
     <span class="line" style.padding-inline-start="{min(row.depth, 4) * 2}ch">{row.line}</span>
     <button
+      id="up-{row.at}"
       class="ghost icon small"
       aria-label="Move up {@name}"
       aria-disabled={row.at == 0}
-      on.click={on.move(-1)}
+      on.click={move("up", -1)}
     >
       <Icon name={icons.arrow_up}/>
     </button>
     <button
+      id="down-{row.at}"
       class="ghost icon small"
       aria-label="Move down {@name}"
       aria-disabled={is_last}
-      on.click={on.move(1)}
+      on.click={move("down", 1)}
     >
       <Icon name={icons.arrow_down}/>
     </button>
