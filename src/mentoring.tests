@@ -9,7 +9,7 @@ import ./main { play }
 import ./practice { check_each, correct, poured_early, salted }
 import ./puzzles { published }
 import ./results { busy_club }
-import ./solving { pick }
+import ./solving { pick, published_chain }
 
 with scenarios, test_tabs
 
@@ -201,5 +201,15 @@ test "a trial that's checked in an outage gets its verdict afterward" {
     expect tab.has_text(css("body"), "can't be reached") and not tab.is_visible("That order works!")
     tab.set_network(:ok)
     expect becomes_true(30s, () => tab.is_visible("That order works!"))
+  })
+}
+
+test "a mistake in the number of identical lines is described truly" {
+  play(() => {
+    id = published_chain(["hop", "rest", "hop"], decoy_texts: ["hop", "hop"])
+    check_each(joined("ann"), id, [["hop", "rest", "hop", "hop", "hop"], ["hop", "rest"]])
+    tab = signed_in("admin").open_tab("/puzzles/{id}/results")
+    expect tab.texts(css(".mistakes p")).sorted()
+      == ["Used hop too few times", "Used hop too many times"]
   })
 }

@@ -1,7 +1,7 @@
 // A learner solves puzzles through the page.
 import test_tabs { BrowserTab, css }
 import server/scenarios { becomes_true, wait }
-import ../share/puzzle_form { ProgramLine, PuzzleForm, tea_form }
+import ../share/puzzle_form { DecoyLine, ProgramLine, PuzzleForm, tea_form }
 import ./account { joined, sign_in_by_form, signed_in }
 import ./main { play }
 import ./practice { ask_for_help, check_each, correct, poured_early, salted }
@@ -246,12 +246,13 @@ test "a change that's made while a check is on its way is kept" {
 }
 
 // Publishes a puzzle that needs these lines in this order.
-pub fn published_chain(texts: [Text]) -> Text {
+pub fn published_chain(texts: [Text], decoy_texts: [Text] = []) -> Text {
   lines = List.filled_by(texts.size, id => {
     ProgramLine { id, text: texts[id], after: if id == 0 { [] } else { [id - 1] } }
   })
 
-  published(PuzzleForm { ..tea_form(), lines, decoys: [] })
+  decoys = List.filled_by(decoy_texts.size, id => DecoyLine { id, text: decoy_texts[id] })
+  published(PuzzleForm { ..tea_form(), lines, decoys })
 }
 
 test "the keyboard moves a line on past an identical one" {
@@ -276,5 +277,15 @@ test "every arrow moves its line one place, and the focus goes with it" {
       expected.swap(from, to)
       expect program(tab) == expected and tab.is_focused("{arrow} line {to + 1}, {line}")
     }
+  })
+}
+
+test "help that takes a spare copy doesn't call the needed line a decoy" {
+  play(() => {
+    (id, ann) = (published_chain(["hop", "rest"], decoy_texts: ["hop"]), joined("ann"))
+    check_each(ann, id, [["rest", "hop"]])
+    ask_for_help(ann, id)
+    tab = ann.open_tab("/puzzles/{id}")
+    expect tab.texts(css(".removed small")) == ["One copy removed"]
   })
 }
