@@ -22,7 +22,7 @@ pub spec fn Slip.is_true_of(self, answer: Solution, program: [Text]) -> Bool {
     :out_of_order(line) => any at, placed in program {
       placed == line and Mistake.out_of_order(at).is_true_of(answer, program)
     }
-    :left_out(line) => program.count_of(line) < answer.copies_needed(line)
+    :left_out(line) => not program.has(line) and answer.copies_needed(line) > 0
   }
 }
 

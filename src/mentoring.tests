@@ -6,7 +6,7 @@ import ../share/puzzle_form { PuzzleForm, tea_form }
 import ./account { joined, signed_in }
 import ./feedback { two_claps }
 import ./main { play }
-import ./practice { check_each, correct, poured_early, salted }
+import ./practice { ask_for_help, check_each, correct, poured_early, salted }
 import ./puzzles { published }
 import ./results { busy_club }
 import ./solving { pick, published_chain }
@@ -211,5 +211,38 @@ test "a mistake in the number of identical lines is described truly" {
     tab = signed_in("admin").open_tab("/puzzles/{id}/results")
     expect tab.texts(css(".mistakes p")).sorted()
       == ["Used hop too few times", "Used hop too many times"]
+  })
+}
+
+test "what's said of a line is true, however many copies are needed, offered and used" {
+  play(() => {
+    needed = each(0, 1, 2)
+    hops = List.filled(4, Text("hop"))
+    id = published_chain(["stand", "rest"] + hops[..needed], decoy_texts: hops[..2])
+    (ann, tab) = (joined("ann"), signed_in("admin").open_tab("/puzzles/{id}/results"))
+    var sentences = List<Text>()
+    for used in 0..=needed + 2 {
+      if used == needed { continue }
+      check_each(ann, id, [["stand", "rest"] + hops[..used]])
+      sentences.push(match (needed, used) {
+        (0, _) => "Used the decoy hop"
+        (1, 0) => "Left out hop"
+        _ if used < needed => "Used hop too few times"
+        else => "Used hop too many times"
+      })
+    }
+
+    tab.reload()
+    tab.click("See ann's tries")
+    expect tab.texts(css(".attempt p")) == sentences
+
+    // A line is only called a decoy once the last copy has gone.
+    for removals in 1..=2 {
+      check_each(ann, id, [if removals == 1 { ["hop"] } else { ["rest"] }])
+      ask_for_help(ann, id)
+      label = if needed == 0 and removals == 2 { "Decoy removed" } else { "One copy removed" }
+      expect ann.open_tab("/puzzles/{id}").texts(css(".removed small"))
+        == List.filled(removals, Text(label))
+    }
   })
 }
