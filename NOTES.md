@@ -33,6 +33,7 @@ The rules:
 - A learner is told how many lines the program needs. Each learner gets her own shuffle, which takes no account of the answer.
 - The pointer doesn't say whether a misplaced line is a decoy or only too early, nor where a missing line goes.
 - Each wrong try lets a learner have one decoy removed, and these don't add up. A decoy that she used in that try goes first.
+- A removed line is marked "One copy removed" while her pile still has an identical one, whether or not that one is needed.
 - Checking the same program twice in a row counts as one try.
 - Every try is counted, but only a learner's first 99 at a puzzle and her latest are kept.
 - A mentor's tries, and a learner's once she has solved the puzzle, are practice. They're judged, but not saved.
@@ -44,3 +45,4 @@ The rules:
 - Hiding a puzzle keeps its results, and publishing it again brings back each learner's progress.
 - Mistakes are ranked by how many learners made them, and then by how often. Each wrong try counts for the one mistake that was pointed out.
 - Mentors read "Placed X before Y" only if, after the lines above it, no correct program gets to X without another Y first. Where identical lines leave a choice of what to put first, they read "Placed X too early".
+- Mentors read "Left out X" if X is needed once, and "Used X too few times" if it's needed more often.

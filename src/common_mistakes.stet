@@ -10,6 +10,7 @@ pub type Slip =
   | too_early(line: Text, needs: Text)
   | out_of_order(line: Text)
   | left_out(line: Text)
+  | too_few_copies(line: Text)
 
 // What each one tells a mentor about a program.
 pub spec fn Slip.is_true_of(self, answer: Solution, program: [Text]) -> Bool {
@@ -23,6 +24,7 @@ pub spec fn Slip.is_true_of(self, answer: Solution, program: [Text]) -> Bool {
       placed == line and Mistake.out_of_order(at).is_true_of(answer, program)
     }
     :left_out(line) => not program.has(line) and answer.copies_needed(line) > 0
+    :too_few_copies(line) => program.count_of(line) < answer.copies_needed(line)
   }
 }
 
@@ -37,6 +39,7 @@ pub fn slip_in(answer: Solution, attempt: Try) -> Slip? {
     :spare(at) => :extra_copy(attempt.program[at])
     :too_early(at, needs) => :too_early(attempt.program[at], needs)
     :out_of_order(at) => :out_of_order(attempt.program[at])
+    :missing(line) if answer.copies_needed(line) > 1 => :too_few_copies(line)
     :missing(line) => :left_out(line)
   }
 

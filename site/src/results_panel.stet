@@ -101,12 +101,13 @@ view CommonMistakes(mistakes: [CommonMistake], tried: Int) {
 view SlipText(slip: Slip) {
   match slip {
     :used_decoy(line) => { "Used the decoy " <code>{line}</code> }
-    :extra_copy(line) => { "Used " <code>{line}</code> " once too often" }
+    :extra_copy(line) => { "Used " <code>{line}</code> " too many times" }
     :too_early(line, needs) => {
       "Placed " <code>{line}</code> " before " <code>{needs}</code>
     }
     :out_of_order(line) => { "Placed " <code>{line}</code> " too early" }
     :left_out(line) => { "Left out " <code>{line}</code> }
+    :too_few_copies(line) => { "Used " <code>{line}</code> " too few times" }
   }
 }
 

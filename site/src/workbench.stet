@@ -51,7 +51,11 @@ pub view Workbench(
       if not removed.is_empty() {
         <ul class="removed" aria-label="Removed decoys">
           for at, line in removed key at {
-            <li><del class="line">{line}</del><small>"Decoy removed"</small></li>
+            has_copies_left = pile.stacks.any(stack => stack.line == line)
+            <li>
+              <del class="line">{line}</del>
+              <small>if has_copies_left { "One copy removed" } else { "Decoy removed" }</small>
+            </li>
           }
         </ul>
       }
