@@ -1,5 +1,6 @@
 // One puzzle, as a learner sees it. A mentor can try it here too.
 import icons { Icon }
+import json { Json }
 import storage
 import widgets/dialog
 import ../../src/account
@@ -8,21 +9,25 @@ import ./layout { Shell }
 import ./parts { BackLink, Listing, StandingBadge }
 import ./workbench { Workbench }
 
+// A learner's program, if she has changed it since her last check. It's kept on her device until
+// she signs out.
+data Unchecked { program: List<Text>? = none }
+
+Unchecked is Json
+
 view SolveScreen(id: Text) at "/puzzles/{id}" in Shell {
   live me = await Server.account.me()
   live board = await Server.practice.board(id)
   live cards = await Server.practice.list()
   live next_id =
     @cards.first_where(card => card.id != id and card.standing is :untried | :trying)?.id
+  live unchecked = storage.slot("program {id}", Unchecked {})
   var is_practicing = false
-
-  // Her program, if she has changed it since her last check. It's erased when she signs out.
-  live unchecked = storage.slot<List<Text>?>("program {id}", none)
 
   fn check(program: List<Text>) {
     sent = copy @unchecked.value
     await Server.practice.check(id, program)
-    if @unchecked.value == sent { @unchecked.set(none) }
+    if @unchecked.value == sent { @unchecked.set(Unchecked {}) }
   }
 
   <title>{@board.title}</title>
@@ -47,10 +52,10 @@ view SolveScreen(id: Text) at "/puzzles/{id}" in Shell {
   } else if @board.standing is :untried | :trying {
     <Workbench
       pile={@board.pile}
-      picked={@unchecked.value else (@board.latest?.program else [])}
+      picked={@unchecked.value.program else (@board.latest?.program else [])}
       verdict={@board.latest}
       removed={@board.removed}
-      on.change={@unchecked.set(value)}
+      on.change={@unchecked.set(Unchecked { program: value })}
       on.check={await check(value)}
     >
       <HelpButton id={id} board={@board}/>
