@@ -246,3 +246,16 @@ test "what's said of a line is true, however many copies are needed, offered and
     }
   })
 }
+
+test "help is shown among a learner's tries, even if the try that earned it wasn't kept" {
+  play(() => {
+    (id, ann) = (published(), joined("ann"))
+    for _ in 0..51 { check_each(ann, id, [poured_early, salted]) }
+    ask_for_help(ann, id)
+    check_each(ann, id, [correct])
+    tab = signed_in("admin").open_tab("/puzzles/{id}/results")
+    tab.click("See ann's tries")
+    expect tab.texts(css(".attempt p")).last_items(2)
+      == ["Asked for help, which removed add salt", "Correct"]
+  })
+}
