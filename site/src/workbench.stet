@@ -54,7 +54,9 @@ pub view Workbench(
             has_copies_left = pile.stacks.any(stack => stack.line == line)
             <li>
               <del class="line">{line}</del>
-              <small>if has_copies_left { "One copy removed" } else { "Decoy removed" }</small>
+              <small>
+                if has_copies_left { "One copy removed" } else { "Decoy removed" }
+              </small>
             </li>
           }
         </ul>
