@@ -178,6 +178,13 @@ export query history(mentor: Staff, db: State, id: Text, learner_id: Text) -> Hi
       }
   }
 
+  // All the help that she has had is shown, even if the try that earned it wasn't kept.
+  claim if succeeds {
+    db.saved_work(id, learner_id) is some(work) and every removal in work.removals {
+      any shown in result.tries { shown.removed == removal.line }
+    }
+  }
+
   (_, answer) = access.puzzle_with_answer(db, mentor, id)
   everyones_work = access.everyones_work(db, mentor, id)
   work = everyones_work.get(learner_id)
