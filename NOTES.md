@@ -35,7 +35,7 @@ The rules:
 - Each wrong try lets a learner have one decoy removed, and these don't add up. A decoy that she used in that try goes first.
 - A removed line is marked "One copy removed" while her pile still has an identical one, whether or not that one is needed.
 - Checking the same program twice in a row counts as one try.
-- Every try is counted, but only a learner's first 99 at a puzzle and her latest are kept.
+- Every try is counted, but only a learner's first 99 at a puzzle and her latest are kept. Mentors are told how many weren't, and still see all her help.
 - A mentor's tries, and a learner's once she has solved the puzzle, are practice. They're judged, but not saved.
 - A new puzzle is hidden until a mentor publishes it. Published puzzles are numbered from the oldest, and can be done in any order.
 - The sample puzzles can only be added while the club has none.

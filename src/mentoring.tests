@@ -257,5 +257,6 @@ test "help is shown among a learner's tries, even if the try that earned it wasn
     tab.click("See ann's tries")
     expect tab.texts(css(".attempt p")).last_items(2)
       == ["Asked for help, which removed add salt", "Correct"]
+    expect tab.texts(css(".attempt h3"))[98..] == ["Try 99", "3 more tries, not kept", "Try 103"]
   })
 }

@@ -153,17 +153,23 @@ fn results_for(db: State, mentor: Staff, id: Text, club: [Member]) -> Results {
 
 // ## One learner's tries
 
-// `removed` is the decoy that she then asked to have removed, if she did.
+// `removed` has the decoy that she then asked to have removed, if she did.
 pub data PastTry {
   key number: Int,
   at: Moment,
   program: List<Text>,
   hint: Hint?,
   slip: Slip?,
-  removed: Text?,
+  removed: List<Text>,
 }
 
-pub data History { name: Text, standing: Standing, tries: List<PastTry> }
+// Any tries that weren't kept came just before the last one.
+pub data History {
+  name: Text,
+  standing: Standing,
+  tries: List<PastTry>,
+  removed_after_dropped: List<Text>,
+}
 
 export query history(mentor: Staff, db: State, id: Text, learner_id: Text) -> History {
   claim if succeeds { is_her_standing(result.standing, db, id, learner_id) }
@@ -181,7 +187,9 @@ export query history(mentor: Staff, db: State, id: Text, learner_id: Text) -> Hi
   // All the help that she has had is shown, even if the try that earned it wasn't kept.
   claim if succeeds {
     db.saved_work(id, learner_id) is some(work) and every removal in work.removals {
-      any shown in result.tries { shown.removed == removal.line }
+      result.removed_after_dropped.has(removal.line) or any shown in result.tries {
+        shown.number == removal.after_try and shown.removed.has(removal.line)
+      }
     }
   }
 
@@ -195,10 +203,16 @@ export query history(mentor: Staff, db: State, id: Text, learner_id: Text) -> Hi
     program: attempt.program,
     hint: attempt.mistake?.hint(),
     slip: common_mistakes.slip_in(answer, attempt),
-    removed: work.removals.first_where(it => it.after_try == attempt.number)?.line,
+    removed: work.removals.filter(it => it.after_try == attempt.number).map(it => it.line),
   })
 
-  History { name: account.name_of(db, learner_id), standing: standing_of(work), tries }
+  after_dropped = work.removals.filter(it => not tries.any(kept => kept.number == it.after_try))
+  History {
+    name: account.name_of(db, learner_id),
+    standing: standing_of(work),
+    tries,
+    removed_after_dropped: after_dropped.map(it => it.line),
+  }
 }
 
 // ## Every learner

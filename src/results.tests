@@ -29,7 +29,7 @@ test "a mentor sees who solved each puzzle unaided" with scenarios {
     expect learners.map(it => "{it.name} {it.standing.name} {it.tries} {it.decoys_removed}")
       == ["ann unaided 2 0", "bo helped 3 1", "cy trying 4 0", "di untried 0 0", "eve unaided 1 0"]
     tries = admin.send(Server.results.history(id, learners[1].id)).tries
-    expect tries.map(it => it.removed else "-") == ["add salt", "-", "-"]
+    expect tries.map(it => it.removed) == [["add salt"], [], []]
   })
 }
 

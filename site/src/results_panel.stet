@@ -124,7 +124,14 @@ view TriesSheet(id: Text, learner_id: Text, on.close) {
         <button class="ghost end" on.click={on.close()}>"Close"</button>
       </div>
       if @history.failure is some(error) { <p class="alert danger">{error.message}</p> }
-      for attempt in @history?.tries else [] { <PastTryView attempt={attempt}/> }
+      if @history is some(history) {
+        for at, attempt in history.tries {
+          if attempt.number > at + 1 {
+            <DroppedTries count={attempt.number - at - 1} removed={history.removed_after_dropped}/>
+          }
+          <PastTryView attempt={attempt}/>
+        }
+      }
     </div>
   </dialog.Sheet>
 }
@@ -144,8 +151,19 @@ view PastTryView(attempt: PastTry) {
     } else {
       <p class="success">"Correct"</p>
     }
-    if attempt.removed is some(line) {
-      <p class="primary">"Asked for help, which removed " <code>{line}</code></p>
-    }
+    <HelpTaken removed={attempt.removed}/>
   </article>
+}
+
+view DroppedTries(count: Int, removed: [Text]) {
+  <article class="stack attempt">
+    <h3>"{count.with_noun("more try", "more tries")}, not kept"</h3>
+    <HelpTaken removed={removed}/>
+  </article>
+}
+
+view HelpTaken(removed: [Text]) {
+  for at, line in removed key at {
+    <p class="primary">"Asked for help, which removed " <code>{line}</code></p>
+  }
 }
