@@ -112,6 +112,16 @@ export mutation remove_decoy(user: User, edit db: State, id: Text) {
     db.saved_work(id, user.id) is some(now) and not now.removals.is_empty()
   }
 
+  // She's given help just when her latest try is wrong, has had none yet, and a decoy is left.
+  spec is_due = (old db).puzzles.row(id)?.is_published == true
+    and user.role < Role.mentor.rank()
+    and (old db).saved_answer(id) is some(its)
+    and (old db).saved_work(id, user.id) is some(hers)
+    and hers.latest.mistake is not none
+    and hers.removals.last()?.after_try != hers.latest.number
+    and hers.removals.size < its.decoys.size
+  claim if (old db).is_valid() { succeeds == is_due }
+
   (answer, saved) = access.puzzle_in_progress(db, user, id)
   var work = saved else fail calls.invalid("Have a try first. Then you can ask for help.")
   line = answer.next_decoy(work.removed_lines(), work.latest.program)

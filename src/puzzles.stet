@@ -24,6 +24,7 @@ export query get(mentor: Staff, db: State, id: Text) -> FullPuzzle { full_puzzle
 // A new puzzle is hidden, so that the mentor can try it first. Returns its id.
 export mutation add(_: Staff, edit db: State, edit tx: Tx, form: PuzzleForm) -> Text {
   claim succeeds == is_well_formed(form.lines, form.decoys)
+  claim if succeeds { db.puzzles.row(result)?.is_published == false }
   claim if succeeds {
     db.saved_answer(result) is some(saved) and is_as_marked(saved, form.lines, form.decoys)
   }
@@ -59,6 +60,8 @@ export mutation update(
         }
     }
   }
+
+  claim db.puzzles.row(id)?.is_published == (old db).puzzles.row(id)?.is_published
 
   // A puzzle that has been tried can always be reworded, whatever its saved lines are.
   claim if (old db).has_been_tried(id)
@@ -96,6 +99,7 @@ export mutation update(
 // Makes a hidden copy that nobody has tried, and returns its id.
 export mutation duplicate(mentor: Staff, edit db: State, edit tx: Tx, id: Text) -> Text {
   claim if succeeds { db.saved_answer(result) == (old db).saved_answer(id) }
+  claim if succeeds { db.puzzles.row(result)?.is_published == false }
 
   (original, answer) = access.puzzle_with_answer(db, mentor, id)
   title = Title.of("{original.title} (copy)") else original.title

@@ -8,6 +8,7 @@ import ./account
 import ./common_mistakes { CommonMistake, Slip }
 import ./feedback { Hint }
 import ./progress { Progress, Standing, standing_of }
+import ./roles { Role }
 import ./state { database, State }
 
 // What "unaided" has to mean to a mentor. This goes by the saved program and the puzzle's answer,
@@ -70,6 +71,10 @@ export query overview(mentor: Staff, db: State) -> List<PuzzleSummary> {
     every puzzle in result {
       puzzle.tally.counts(access.everyones_work(db, mentor, puzzle.id))
     }
+  }
+
+  claim if succeeds and mentor.role >= Role.mentor.rank() {
+    result.map(puzzle => puzzle.id) == db.puzzles.entries().map(((id, _)) => id)
   }
 
   published_ids = access.published_puzzles(db).map(((id, _)) => id)
