@@ -1,9 +1,11 @@
 # Notes
 
 ## Open questions
-- **Does the pointer after a wrong try count as help?** We say no. Everyone gets it without asking, so only having a decoy removed counts. A learner can lean on the pointers, so mentors see each learner's number of tries beside "Unaided".
+- **Does the pointer after a wrong try count as help?** We say no. Everyone gets it without asking, so only having a decoy removed counts. But the pointers give the whole answer away. Following them blindly solves each sample "unaided" in about 3 to 30 tries, and checking one line by itself tells her whether it's a decoy. Mentors see her number of tries beside "Unaided". The alternatives are to allow only so many tries for "unaided", or to check only programs of the full length, which would slow this down but not stop it.
 - **Who may join?** Anyone who can reach the site and has an email address, as a learner. So a learner could take help in a second account, and then solve the puzzle unaided in her first. A club that minds can turn joining off in share/joining.stet, and invite each learner.
-- **May a mentor correct a puzzle that has been tried?** Only its title and its task. Changing its lines would change what the earlier results mean, and could make a removed decoy a needed line. The mentor makes a copy instead, and hides the old one. A copy is a new puzzle, so a learner who had help with the original starts it afresh.
+- **May a mentor correct a puzzle that has been tried?** Only its title and its task. Changing its lines would change what the earlier results mean, and could make a removed decoy a needed line. The mentor makes a copy instead, and hides the old one. A copy is a new puzzle, so a learner who had help with the original can solve even an exact copy "unaided". The alternative is for her help to carry over to copies.
+- **Should someone who has seen the answers count as unaided?** A mentor who is made a learner counts like any other. The alternative is to treat her tries at the puzzles that existed then as practice.
+- **Should a session end when it's left idle?** It lasts 30 days. On a shared computer, a mentor who forgets to sign out leaves the answers to the next learner. `idle_timeout`, in src/state.stet's options, would limit that, but would also sign people out of their own devices.
 
 ## Rules that must always hold
 Who may see and do what:
@@ -31,7 +33,7 @@ The rules:
 - A mentor writes the lines in one order that works, so a line can only be made to come after lines above it. Constraints can't form a circle.
 - A line that ends in a colon indents those below it, until one that begins with "end", "otherwise" or "else". That's only for show, and isn't judged.
 - A learner is told how many lines the program needs. Each learner gets her own shuffle, which takes no account of the answer.
-- The pointer doesn't say whether a misplaced line is a decoy or only too early, nor where a missing line goes.
+- The pointer doesn't say where a missing line goes, nor whether a misplaced line is a decoy or only too early. A line is never called too early while another is missing, though, so in a program that's too short, a misplaced line is always a decoy or a spare copy.
 - Each wrong try lets a learner have one decoy removed, and these don't add up. A decoy that she used in that try goes first.
 - A removed line is marked "One copy removed" while her pile still has an identical one, whether or not that one is needed.
 - Checking the same program twice in a row counts as one try.
@@ -39,10 +41,10 @@ The rules:
 - A mentor's tries, and a learner's once she has solved the puzzle, are practice. They're judged, but not saved.
 - A new puzzle is hidden until a mentor publishes it. Published puzzles are numbered from the oldest, and can be done in any order.
 - The sample puzzles can only be added while the club has none.
-- Someone who is disabled or becomes a mentor is still listed under the puzzles that she tried. A mentor who is made a learner counts like any other, whatever answers she has seen.
+- Someone who is disabled or becomes a mentor is still listed under the puzzles that she tried. When she tries one of those as a mentor, the decoys that she had removed are still gone.
 - A program that a learner hasn't checked yet is kept on her device, unless it's only practice.
 - Signing out erases that, and a mentor's unsaved puzzle, from the device.
 - Hiding a puzzle keeps its results, and publishing it again brings back each learner's progress.
-- Mistakes are ranked by how many learners made them, and then by how often. Each wrong try counts for the one mistake that was pointed out.
+- Mistakes are ranked by how many learners made them, and then by how often. Each wrong try that's kept counts for the one mistake that was pointed out.
 - Mentors read "Placed X before Y" only if, after the lines above it, no correct program gets to X without another Y first. Where identical lines leave a choice of what to put first, they read "Placed X too early".
 - Mentors read "Left out X" if X is needed once, and "Used X too few times" if it's needed more often.

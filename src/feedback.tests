@@ -68,9 +68,20 @@ test "the awaited line is found among the most identical lines that a puzzle can
   expect find_mistake(answer, half + ["clap", "stand"] + half) == Mistake.too_early(7, "stand")
 }
 
-test "a learner can't tell a decoy from a line that's too early" {
+test "the pointer is the same for a decoy as for a line that's too early" {
   expect Mistake.spare(2).hint() == Mistake.too_early(2, "boil kettle").hint()
   expect Mistake.spare(2).hint() == Mistake.out_of_order(2).hint()
+}
+
+// She can work out the decoys from this, which is an open question in NOTES.md.
+test "in a program that's too short, only a spare line is called misplaced" {
+  for line in tea.decoys {
+    expect find_mistake(tea, [line])?.hint() == Hint.misplaced(0)
+  }
+
+  for step in tea.steps {
+    expect find_mistake(tea, [step.text])?.hint() is some(:missing(_))
+  }
 }
 
 test "every hint agrees with trying every order" (sketches: List<Sketch>, words: List<Word>) {
