@@ -161,7 +161,7 @@ view ProgramRow(row: Row, is_last: Bool, is_misplaced: Bool, on.move: Int, on.pu
       class="ghost icon small"
       aria-label="Move up {@name}"
       aria-disabled={row.at == 0}
-      on.click={move("up", -1)}
+      on.click={if row.at > 0 { move("up", -1) }}
     >
       <Icon name={icons.arrow_up}/>
     </button>
@@ -170,7 +170,7 @@ view ProgramRow(row: Row, is_last: Bool, is_misplaced: Bool, on.move: Int, on.pu
       class="ghost icon small"
       aria-label="Move down {@name}"
       aria-disabled={is_last}
-      on.click={move("down", 1)}
+      on.click={if not is_last { move("down", 1) }}
     >
       <Icon name={icons.arrow_down}/>
     </button>
