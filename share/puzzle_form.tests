@@ -7,7 +7,7 @@ fn line(id: Int, text: LineText, after: List<Int> = []) -> ProgramLine {
 }
 
 test "a solution comes back from its form" (sketches: List<Sketch>, decoys: List<Word>) {
-  answer = sketched(sketches, decoys)
+  answer = Solution { ..sketched(sketches, decoys), blocks: [] }
   form = PuzzleForm.of("Title", "Task", answer)
   expect solution_of(form.lines, form.decoys) == answer
 }

@@ -5,7 +5,7 @@
 // stand for. There are at most 2^16 such sets, however many orders there are.
 part search_proofs
 
-import ./solution { Solution }
+import ./solution { Block, Solution }
 
 // A set of steps, with one bit for each position.
 pub type Placed = u16
@@ -21,12 +21,29 @@ fn with_step(placed: Placed, step: Int) -> Placed {
   placed | (1 << step)
 }
 
+// Whether the block has been begun, and not finished.
+fn is_open(block: Block, placed: Placed) -> Bool {
+  (any step in block.first..=block.last { is_placed(placed, step) })
+    and any step in block.first..=block.last { not is_placed(placed, step) }
+}
+
+// Whether none of the block's steps is waiting for one outside it. Beginning it any sooner would be
+// a dead end.
+fn is_ready(answer: Solution, block: Block, placed: Placed) -> Bool {
+  every at, step in answer.steps {
+    not block.has(at) or step.after.all(earlier => block.has(earlier) or is_placed(placed, earlier))
+  }
+}
+
 // Whether the line can stand for this step, straight after those that have been placed.
 fn can_follow(answer: Solution, placed: Placed, line: Str, step: Int) -> Bool {
   answer.steps.get(step) is some(found)
     and found.text == line
     and not is_placed(placed, step)
     and found.after.all(earlier => is_placed(placed, earlier))
+    and answer.blocks.all(block => {
+      if block.has(step) { is_ready(answer, block, placed) } else { not is_open(block, placed) }
+    })
 }
 
 // Returns the sets that one more line can turn this one into.
@@ -95,7 +112,24 @@ pub fn accepts(answer: Solution, program: [Text]) -> Bool {
   program.size == answer.steps.size and fit(answer, program).size == program.size
 }
 
-// Returns the steps that can't be placed until there has been another line with this text.
+// Returns the largest block that has `step` and not `other`, or else that step by itself.
+fn part_with(answer: Solution, step: Int, other: Int) -> Block {
+  var part = Block { first: step, last: step }
+  for block in answer.blocks {
+    if part.is_within(block) and not block.has(other) { part = block }
+  }
+
+  part
+}
+
+// Whether one step has to come before another. Blocks stay together, so a constraint between any of
+// their steps orders them all.
+fn has_to_precede(answer: Solution, earlier: Int, later: Int) -> Bool {
+  (above, below) = (part_with(answer, earlier, later), part_with(answer, later, earlier))
+  any at, step in answer.steps { below.has(at) and step.after.any(it => above.has(it)) }
+}
+
+// Returns steps that can't be placed until there has been another line with this text.
 fn held_up_by(answer: Solution, placed: Placed, needs: Text) -> Placed {
   claim are_held_up(answer, placed, needs, result)
 
@@ -105,7 +139,9 @@ fn held_up_by(answer: Solution, placed: Placed, needs: Text) -> Placed {
     invariant are_held_up(answer, placed, needs, held)
 
     if is_placed(placed, at) { continue }
-    if step.text == needs or step.after.any(earlier => is_placed(held, earlier)) {
+    if step.text == needs or any earlier in 0..at {
+      is_placed(held, earlier) and has_to_precede(answer, earlier, at)
+    } {
       held = with_step(held, at)
     }
   }
@@ -113,11 +149,23 @@ fn held_up_by(answer: Solution, placed: Placed, needs: Text) -> Placed {
   held
 }
 
+// Whether the step is outside a block that has been begun, and whose end is held up.
+fn is_shut_out(answer: Solution, placed: Placed, held: Placed, step: Int) -> Bool {
+  answer.blocks.any(block => {
+    not block.has(step)
+      and is_open(block, placed)
+      and any inside in block.first..=block.last { is_placed(held, inside) }
+  })
+}
+
 // Whether each copy of `line` that's still to be placed is held up by `needs`.
 fn waits_for(answer: Solution, placed: Placed, line: Text, needs: Text) -> Bool {
   held = held_up_by(answer, placed, needs)
   every at, step in answer.steps {
-    step.text != line or is_placed(placed, at) or is_placed(held, at)
+    step.text != line
+      or is_placed(placed, at)
+      or is_placed(held, at)
+      or is_shut_out(answer, placed, held, at)
   }
 }
 

@@ -1,4 +1,7 @@
-import ./solution { correct_programs, Sketch, sketched, Step, tea, texts, Word }
+import ./solution {
+  cinema, clap_and_loop, correct_programs, counting, lines_at, two_loops, Sketch, sketched, Step,
+  tea, texts, Word,
+}
 
 test "each order that meets the constraints is accepted" {
   expect accepts(tea, ["fill kettle", "boil kettle", "bag in cup", "pour"])
@@ -23,6 +26,34 @@ test "an identical line is read as whichever step makes the rest work" {
   expect accepts(answer, ["hop", "clap", "hop"]) and accepts(answer, ["hop", "hop", "clap"])
   expect not accepts(answer, ["clap", "hop", "hop"])
   expect accepted_programs(answer, 10).size == 2
+}
+
+test "blocks keep one loop out of another" {
+  expect accepted_programs(Solution { ..two_loops, blocks: [] }, 100).size == 14
+  expect accepted_programs(two_loops, 100)
+    == [lines_at(two_loops, [1, 2, 3, 4, 5, 6]), lines_at(two_loops, [4, 5, 6, 1, 2, 3])]
+}
+
+test "a block can't be begun while one of its lines is waiting for a line outside it" {
+  expect accepted_programs(counting, 100) == [lines_at(counting, [1, 2, 3, 4])]
+  expect fit(counting, lines_at(counting, [2, 1, 3, 4])).size == 0
+}
+
+test "nested blocks are each kept together, and only the constraints order what's in them" {
+  orders = [
+    [1, 2, 3, 4, 5, 6, 7],
+    [1, 5, 2, 3, 4, 6, 7],
+    [7, 1, 2, 3, 4, 5, 6],
+    [7, 1, 5, 2, 3, 4, 6],
+  ]
+  expect accepted_programs(cinema, 100) == orders.map(order => lines_at(cinema, order))
+}
+
+test "identical lines are interchangeable across blocks" {
+  expect accepted_programs(clap_and_loop, 100) == [
+    ["clap", "repeat 2 times:", "clap", "end repeat"],
+    ["repeat 2 times:", "clap", "end repeat", "clap"],
+  ]
 }
 
 test "the most identical lines that a puzzle can have are judged in good time" {

@@ -9,12 +9,34 @@ pub const max_decoys = 8
 // A needed line. `after` has the positions of the steps that must come before it.
 pub data Step { text: Text, after: List<Int> = [] }
 
+// The steps from position `first` through `last`, which no other line may come between.
+pub data Block { first: Int, last: Int }
+
+pub fn Block.has(self, step: Int) -> Bool {
+  claim result == (@first <= step and step <= @last)
+
+  @first <= step <= @last
+}
+
+pub fn Block.is_within(self, outer: Block) -> Bool { outer.first <= @first and @last <= outer.last }
+
 // The steps are in one order that works, so the constraints can't form a circle.
-pub data Solution { steps: List<Step>, decoys: List<Text> = [] }
-  where min_steps <= steps.size <= max_steps and decoys.size <= max_decoys and are_in_order(steps)
+pub data Solution { steps: List<Step>, decoys: List<Text> = [], blocks: List<Block> = [] }
+  where min_steps <= steps.size <= max_steps
+    and decoys.size <= max_decoys
+    and are_in_order(steps)
+    and are_nested(blocks, steps.size)
 
 pub fn are_in_order(steps: [Step]) -> Bool {
   every at, step in steps { step.after.all(earlier => 0 <= earlier < at) }
+}
+
+// Whether each block has two or more of the steps, and no two blocks partly overlap.
+pub fn are_nested(blocks: [Block], step_count: Int) -> Bool {
+  blocks.all(block => {
+    0 <= block.first < block.last < step_count
+      and blocks.all(other => { not block.first < other.first <= block.last < other.last })
+  })
 }
 
 // The rules and the code both count with these two, so only their own claims would notice a slip.
@@ -35,18 +57,40 @@ pub fn Solution.copies_needed(self, line: Text) -> Int {
 // A program is only a list of texts, so it can't tell one identical line from another. It's correct
 // if there's any way to read it as the mentor's steps.
 
-// Whether `order` gives each line of the program a step of its own, which has that line's text, and
-// whose constraints are met by the lines above it.
-pub spec fn Solution.is_reading(self, program: [Text], order: [Int]) -> Bool {
-  order.size == program.size and every at, step in order {
+// Whether no step comes twice, and each one's constraints are met by those above it.
+pub spec fn Solution.meets_constraints(self, order: [Int]) -> Bool {
+  every at, step in order {
     0 <= step < @steps.size
-      and @steps[step].text == program[at]
       and not order[..at].has(step)
       and every earlier in @steps[step].after { order[..at].has(earlier) }
   }
 }
 
-// Whether nothing is wrong with these lines so far, though more may have to follow.
+// Whether every step that comes between two of the block's is also the block's.
+pub spec fn Block.is_together_in(self, order: [Int]) -> Bool {
+  every above in 0..order.size {
+    every below in above..order.size {
+      every between in above..below {
+        if @has(order[above]) and @has(order[below]) { @has(order[between]) }
+      }
+    }
+  }
+}
+
+pub spec fn Solution.is_correct_order(self, order: [Int]) -> Bool {
+  order.size == @steps.size
+    and @meets_constraints(order)
+    and every block in @blocks { block.is_together_in(order) }
+}
+
+// Whether `order` is a correct order of all the steps, which begins with the program's lines.
+pub spec fn Solution.is_reading(self, program: [Text], order: [Int]) -> Bool {
+  @is_correct_order(order)
+    and program.size <= order.size
+    and every at, line in program { @steps[order[at]].text == line }
+}
+
+// Whether these lines can be finished into a correct program.
 pub spec fn Solution.can_begin_with(self, program: [Text]) -> Bool {
   any order: List<Int> { @is_reading(program, order) }
 }

@@ -1,4 +1,6 @@
-import ../share/solution { correct_programs, Sketch, sketched, Step, tea, texts, Word }
+import ../share/solution {
+  correct_programs, counting, lines_at, numbered, Sketch, sketched, Step, tea, texts, Word,
+}
 
 test "a correct program has no mistake, even in an order that the mentor didn't write" {
   expect find_mistake(tea, ["bag in cup", "fill kettle", "boil kettle", "pour"]) is none
@@ -66,6 +68,16 @@ test "the awaited line is found among the most identical lines that a puzzle can
 
   half = List.filled(7, Text("hop"))
   expect find_mistake(answer, half + ["clap", "stand"] + half) == Mistake.too_early(7, "stand")
+}
+
+test "a line that begins a block is too early if the block has to wait" {
+  expect find_mistake(counting, lines_at(counting, [2, 1, 3, 4]))
+    == Mistake.too_early(0, "set count to 0")
+}
+
+test "a line that comes after one line of a block waits for all of it" {
+  answer = numbered([("hop", []), ("clap", []), ("rest", [1])], [(1, 2)])
+  expect find_mistake(answer, ["rest", "hop", "clap"]) == Mistake.too_early(0, "clap")
 }
 
 test "the pointer is the same for a decoy as for a line that's too early" {
