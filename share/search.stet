@@ -185,6 +185,36 @@ pub fn always_waits_for(answer: Solution, possible: [Placed], line: Text, needs:
   waits
 }
 
+// Returns the first line of the innermost block that's open, and has no such line left.
+fn opening_of_interrupted(answer: Solution, placed: Placed, line: Text) -> Text? {
+  interrupted = answer.blocks.filter(block => {
+    is_open(block, placed) and every at, step in answer.steps {
+      not block.has(at) or step.text != line or is_placed(placed, at)
+    }
+  })
+
+  innermost = try interrupted.min_by(block => block.last - block.first)
+  answer.steps[innermost.first].text
+}
+
+// Returns that line only if it's the same whichever steps the lines above are taken for.
+pub fn always_interrupts(answer: Solution, possible: [Placed], line: Text) -> Text? {
+  claim every above: List<Text> {
+    every opening: Text {
+      if are_readings(answer, above, possible) and not possible.is_empty() {
+        (result == opening) == answer.interrupts(above, line, opening)
+      }
+    }
+  }
+
+  found = opening_of_interrupted(answer, try possible.first(), line)
+  if possible.all(placed => opening_of_interrupted(answer, placed, line) == found) {
+    found
+  } else {
+    none
+  }
+}
+
 // Lists up to `limit` of the programs that are accepted. Each reads differently from the others.
 pub fn accepted_programs(answer: Solution, limit: Size) -> List<List<Text>> {
   var found = List<List<Text>>()

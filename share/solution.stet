@@ -110,6 +110,33 @@ pub spec fn Solution.has_to_follow(self, above: [Text], line: Text, needs: Text)
   }
 }
 
+// Whether the steps `above` have begun the block and not finished it, and it has no such line left.
+pub spec fn Solution.is_interrupted(self, block: Block, above: [Int], line: Text) -> Bool {
+  (any step in above { block.has(step) })
+    and (any at in 0..@steps.size { block.has(at) and not above.has(at) })
+    and every at, step in @steps {
+      if block.has(at) and step.text == line { above.has(at) }
+    }
+}
+
+// Whether `opening` is the first line of the innermost block that `line` interrupts.
+pub spec fn Solution.opens_interrupted(self, opening: Text, above: [Int], line: Text) -> Bool {
+  any block in @blocks {
+    @is_interrupted(block, above, line)
+      and @steps.get(block.first)?.text == opening
+      and every other in @blocks {
+        if @is_interrupted(other, above, line) { block.is_within(other) }
+      }
+  }
+}
+
+// Whether that's so whichever steps the lines `above` are taken for.
+pub spec fn Solution.interrupts(self, above: [Text], line: Text, opening: Text) -> Bool {
+  every order: List<Int> {
+    if @is_reading(above, order) { @opens_interrupted(opening, order[..above.size], line) }
+  }
+}
+
 // The order that the mentor wrote is correct, so every puzzle has a solution.
 pub proof fn own_order_is_correct(answer: Solution) {
   claim answer.is_solved_by(answer.steps.map(step => step.text))

@@ -9,6 +9,7 @@ pub type Slip =
   | extra_copy(line: Text)
   | too_early(line: Text, needs: Text)
   | out_of_order(line: Text)
+  | interrupts(line: Text, opening: Text)
   | left_out(line: Text)
   | too_few_copies(line: Text)
 
@@ -22,6 +23,9 @@ pub spec fn Slip.is_true_of(self, answer: Solution, program: [Text]) -> Bool {
     }
     :out_of_order(line) => any at, placed in program {
       placed == line and Mistake.out_of_order(at).is_true_of(answer, program)
+    }
+    :interrupts(line, opening) => any at, placed in program {
+      placed == line and Mistake.interrupts(at, opening).is_true_of(answer, program)
     }
     :left_out(line) => not program.has(line) and answer.copies_needed(line) > 0
     :too_few_copies(line) => program.count_of(line) < answer.copies_needed(line)
@@ -39,6 +43,7 @@ pub fn slip_in(answer: Solution, attempt: Try) -> Slip? {
     :spare(at) => :extra_copy(attempt.program[at])
     :too_early(at, needs) => :too_early(attempt.program[at], needs)
     :out_of_order(at) => :out_of_order(attempt.program[at])
+    :interrupts(at, opening) => :interrupts(attempt.program[at], opening)
     :missing(line) if answer.copies_needed(line) > 1 => :too_few_copies(line)
     :missing(line) => :left_out(line)
   }

@@ -1,11 +1,11 @@
-import ../share/solution { tea }
+import ../share/solution { lines_at, tea, two_loops }
 import ./feedback { find_mistake }
 import ./progress { with_try }
 
-fn work(programs: [List<Text>]) -> Progress {
+fn work(programs: [List<Text>], answer: Solution = tea) -> Progress {
   var so_far: Progress? = none
   for program in programs {
-    so_far = with_try(so_far, program, find_mistake(tea, program), Moment.epoch())
+    so_far = with_try(so_far, program, find_mistake(answer, program), Moment.epoch())
   }
 
   so_far else panic("there was a try")
@@ -25,6 +25,20 @@ test "a mistake that two learners made outranks one that a learner made three ti
     CommonMistake { slip: :left_out("bag in cup"), learners: 1, times: 2 },
   ]
   expect ranked(tea, []).is_empty()
+}
+
+test "an interrupted block is counted and ranked like the rest, wherever it happened" {
+  late = lines_at(two_loops, [1, 2, 4, 5, 3, 6])
+  early = lines_at(two_loops, [1, 4, 5, 6, 2, 3])
+  everyones = [work([["clap"], late, early], answer: two_loops), work([late], answer: two_loops)]
+  expect ranked(two_loops, everyones) == [
+    CommonMistake {
+      slip: :interrupts("repeat 2 times:", "repeat 3 times:"),
+      learners: 2,
+      times: 3,
+    },
+    CommonMistake { slip: :too_few_copies("end repeat"), learners: 1, times: 1 },
+  ]
 }
 
 test "a needed line that's used once too often isn't called a decoy" {

@@ -8,13 +8,14 @@ pub type Mistake =
   | too_early(at: Size, needs: Text)  // The line `needs` has to come first.
   | missing(line: Text)
   | out_of_order(at: Size)  // It's too early, but there's a choice of what to put first.
+  | interrupts(at: Size, opening: Text)  // It's inside the block whose first line is `opening`.
 
-// What the learner is told. It doesn't name a constraint, or say that a line is a decoy.
+// What the learner is told. It doesn't name a constraint or a block, or say that a line is a decoy.
 pub type Hint = misplaced(at: Size) | missing(line: Text)
 
 pub fn Mistake.hint(self) -> Hint {
   match self {
-    :spare(at) | :too_early(at, _) | :out_of_order(at) => :misplaced(at)
+    :spare(at) | :too_early(at, _) | :out_of_order(at) | :interrupts(at, _) => :misplaced(at)
     :missing(line) => :missing(line)
   }
 }
@@ -36,9 +37,15 @@ pub spec fn Mistake.is_true_of(self, answer: Solution, program: [Text]) -> Bool 
     :spare(at) => at < program.size and is_spare(answer, program, at)
     :too_early(at, needs) => at < program.size
       and not is_spare(answer, program, at)
+      and not is_interruption(answer, program, at)
       and answer.has_to_follow(program[..at], program[at], needs)
       and program[at + 1..].has(needs)
-    :out_of_order(at) => at < program.size and not is_spare(answer, program, at)
+    :out_of_order(at) => at < program.size
+      and not is_spare(answer, program, at)
+      and not is_interruption(answer, program, at)
+    :interrupts(at, opening) => at < program.size
+      and not is_spare(answer, program, at)
+      and answer.interrupts(program[..at], program[at], opening)
     :missing(line) => program.count_of(line) < answer.copies_needed(line)
   }
 }
@@ -46,6 +53,12 @@ pub spec fn Mistake.is_true_of(self, answer: Solution, program: [Text]) -> Bool 
 // Whether the lines above this one already have every copy of it that's needed.
 pub spec fn is_spare(answer: Solution, program: [Text], at: Int) -> Bool {
   program.get(at) is some(line) and program[..at].count_of(line) >= answer.copies_needed(line)
+}
+
+// Whether this line interrupts a block, and identical lines leave no doubt of what to call it.
+pub spec fn is_interruption(answer: Solution, program: [Text], at: Int) -> Bool {
+  program.get(at) is some(line)
+    and any opening: Text { answer.interrupts(program[..at], line, opening) }
 }
 
 // Returns none if the program is correct.
@@ -65,8 +78,12 @@ pub fn find_mistake(answer: Solution, program: [Text]) -> Mistake? {
 
   proof solution.whole_program_is_solved(answer, program)
 
-  // Of the lines that it has to wait for, this names the last that the mentor wrote.
   (above, line) = (program[..at], program[at])
+  if search.always_interrupts(answer, possible, line) is some(opening) {
+    return :interrupts(at, opening)
+  }
+
+  // Of the lines that it has to wait for, this names the last that the mentor wrote.
   for step in reverse answer.steps {
     if copies(above, step.text) < answer.copies_needed(step.text)
         and search.always_waits_for(answer, possible, line, step.text) {

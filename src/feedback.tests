@@ -1,5 +1,6 @@
 import ../share/solution {
-  correct_programs, counting, lines_at, numbered, Sketch, sketched, Step, tea, texts, Word,
+  cinema, clap_and_loop, correct_orders, two_loops, correct_programs, counting, lines_at, numbered,
+  Sketch, sketched, Step, tea, texts, Word,
 }
 
 test "a correct program has no mistake, even in an order that the mentor didn't write" {
@@ -80,12 +81,66 @@ test "a line that comes after one line of a block waits for all of it" {
   expect find_mistake(answer, ["rest", "hop", "clap"]) == Mistake.too_early(0, "clap")
 }
 
+test "a line from outside interrupts a block, unless another is missing or it's spare" {
+  expect find_mistake(two_loops, lines_at(two_loops, [1, 2, 4, 5, 3, 6]))
+    == Mistake.interrupts(2, "repeat 3 times:")
+  expect find_mistake(two_loops, lines_at(two_loops, [1, 2, 4, 5, 3]))
+    == Mistake.missing("end repeat")
+  expect find_mistake(two_loops, lines_at(two_loops, [1, 2, 2, 3, 4, 5, 6])) == Mistake.spare(2)
+}
+
+test "a block's own line that comes too early doesn't interrupt it" {
+  expect find_mistake(two_loops, lines_at(two_loops, [1, 3, 2, 4, 5, 6]))
+    == Mistake.too_early(1, "clap")
+}
+
+test "the innermost block that's interrupted is named" {
+  expect find_mistake(cinema, lines_at(cinema, [1, 2, 7, 3, 4, 5, 6]))
+    == Mistake.interrupts(2, "for each seat:")
+  expect find_mistake(cinema, lines_at(cinema, [1, 2, 3, 4, 7, 5, 6]))
+    == Mistake.interrupts(4, "for each row:")
+}
+
+test "a block is named by the mentor's first line, whichever the learner began it with" {
+  answer = numbered([("hop", []), ("clap", []), ("rest", [])], [(1, 2)])
+  expect find_mistake(answer, ["clap", "rest", "hop"]) == Mistake.interrupts(1, "hop")
+}
+
+test "a line interrupts a block that has had its own copy" {
+  expect find_mistake(clap_and_loop, ["repeat 2 times:", "clap", "clap", "end repeat"])
+    == Mistake.interrupts(2, "repeat 2 times:")
+}
+
+test "no block is named if identical lines leave it in doubt" {
+  maybe_outside = numbered([("hop", []), ("clap", []), ("hop", []), ("rest", [2])], [(1, 2)])
+  expect find_mistake(maybe_outside, ["hop", "rest", "clap", "hop"]) == Mistake.too_early(1, "clap")
+
+  lines: [(Str, [Int])] = [("hop", []), ("clap", []), ("clap", []), ("jump", []), ("rest", [])]
+  either_block = numbered(lines, [(1, 2), (3, 4)])
+  expect find_mistake(either_block, ["clap", "rest", "hop", "clap", "jump"])
+    == Mistake.out_of_order(1)
+}
+
+test "two blocks that begin with the same words leave no doubt of what to say" {
+  lines: [(Str, [Int])] = [
+    ("twice:", []),
+    ("hop", [1]),
+    ("twice:", []),
+    ("clap", [3]),
+    ("rest", []),
+  ]
+  expect find_mistake(numbered(lines, [(1, 2), (3, 4)]), [
+    "twice:", "rest", "hop", "twice:", "clap",
+  ]) == Mistake.interrupts(1, "twice:")
+}
+
 test "the pointer is the same for a decoy as for a line that's too early" {
   expect Mistake.spare(2).hint() == Mistake.too_early(2, "boil kettle").hint()
   expect Mistake.spare(2).hint() == Mistake.out_of_order(2).hint()
+  expect Mistake.spare(2).hint() == Mistake.interrupts(2, "repeat 3 times:").hint()
 }
 
-// She can work out the decoys from this, which is an open question in NOTES.md.
+// She can work out the decoys from this, as NOTES.md says.
 test "in a program that's too short, only a spare line is called misplaced" {
   for line in tea.decoys {
     expect find_mistake(tea, [line])?.hint() == Hint.misplaced(0)
@@ -112,7 +167,26 @@ test "every hint agrees with trying every order" (sketches: List<Sketch>, words:
   }
 }
 
-test "a line is named just when no correct program can do without it" (sketches: List<Sketch>) {
+// The slow model of an interruption. It has what to call the block, for each way to read `above`.
+fn interrupted_openings(answer: Solution, above: [Text], line: Text) -> Set<Text?> {
+  readings = correct_orders(answer).filter(order => {
+    order.map(step => answer.steps[step].text).starts_with(above)
+  })
+
+  Set.of(readings.map(order => {
+    interrupted = answer.blocks.filter(block => {
+      left = order[above.size..].filter(step => block.first <= step <= block.last)
+      0 < left.size <= block.last - block.first
+        and left.all(step => answer.steps[step].text != line)
+    })
+
+    interrupted.map(block => block.first).max().map(first => answer.steps[first].text)
+  }))
+}
+
+test "a block is named just when it's surely interrupted, and else a line that's surely awaited" (
+  sketches: List<Sketch>,
+) {
   answer = sketched(sketches)
   correct = correct_programs(answer).keys()
   unconstrained = Solution { steps: answer.steps.map(step => Step { text: step.text }) }
@@ -124,6 +198,11 @@ test "a line is named just when no correct program can do without it" (sketches:
     detours = correct.filter(it => it.starts_with(program[..at])).map(it => {
       it[at..][..it[at..].find(program[at]) else panic("it has every line too")].list()
     })
+
+    if interrupted_openings(answer, program[..at], program[at]).keys() is [some(opening)] {
+      expect mistake == Mistake.interrupts(at, opening)
+      continue
+    }
 
     awaited = program.filter(line => detours.all(it => it.has(line)))
     match mistake {

@@ -106,6 +106,9 @@ view SlipText(slip: Slip) {
       "Placed " <code>{line}</code> " before " <code>{needs}</code>
     }
     :out_of_order(line) => { "Placed " <code>{line}</code> " too early" }
+    :interrupts(line, opening) => {
+      "Put " <code>{line}</code> " inside the block " <code>{opening}</code>
+    }
     :left_out(line) => { "Left out " <code>{line}</code> }
     :too_few_copies(line) => { "Used " <code>{line}</code> " too few times" }
   }
