@@ -1,7 +1,7 @@
 // A puzzle as a mentor types it, and how that becomes a Solution.
 import calls
 import unicode
-import ./solution { max_decoys, max_steps, min_steps, Solution, Step }
+import ./solution { Block, max_decoys, max_steps, min_steps, Solution, Step }
 
 // A form shows the message that follows each `where`.
 pub type Title = Text
@@ -14,10 +14,12 @@ pub type LineText = Text
   where not it.is_blank() and it.char_count() <= 120, "Write a line of up to 120 characters."
 
 // `after` has other lines' ids, and not their positions, so that it stays right as lines move.
+// `block_ends` has the id of the last line of each block that begins at this one.
 //
 // The ids aren't marked `key`, since two mentors' changes to the constraints can't safely be
-// merged line by line. If both change the program, the second is asked which to keep.
-pub data ProgramLine { id: Int, text: LineText, after: List<Int> = [] }
+// merged line by line. If both change the program, the second is asked which to keep. The
+// blocks are kept in the lines so that this goes for them too.
+pub data ProgramLine { id: Int, text: LineText, after: List<Int> = [], block_ends: List<Int> = [] }
 pub data DecoyLine { id: Int, text: LineText }
 
 pub data PuzzleForm { title: Title, task: Task, lines: List<ProgramLine>, decoys: List<DecoyLine> }
@@ -28,23 +30,27 @@ pub fn PuzzleForm.of(title: Title, task: Task, answer: Solution) -> PuzzleForm {
     line.id == at and line.text == answer.steps[at].text and line.after == answer.steps[at].after
   }
 
+  claim has_marked_blocks(answer.blocks, result.lines)
   claim result.decoys.size == answer.decoys.size
     and every at, decoy in result.decoys { decoy.text == answer.decoys[at] }
 
   var form = PuzzleForm { title, task, lines: [], decoys: [] }
   for id, step in answer.steps {
-    form.lines.push(ProgramLine { id, text: step.text, after: step.after })
+    block_ends = answer.blocks.filter(block => block.first == id).map(block => block.last)
+    form.lines.push(ProgramLine { id, text: step.text, after: step.after, block_ends })
   }
 
   for id, text in answer.decoys { form.decoys.push(DecoyLine { id, text }) }
   form
 }
 
-// Whether the answer has the mentor's lines and decoys, and just the constraints that she marked.
+// Whether the answer has the mentor's lines and decoys, and just the constraints and blocks that
+// she marked.
 pub spec fn is_as_marked(answer: Solution, lines: [ProgramLine], decoys: [DecoyLine]) -> Bool {
   answer.steps.size == lines.size
     and answer.decoys.size == decoys.size
     and (every at, line in lines { is_step_for(answer.steps[at], line, lines) })
+    and has_marked_blocks(answer.blocks, lines)
     and every at, decoy in decoys { tidied(decoy.text) == answer.decoys[at] }
 }
 
@@ -53,12 +59,23 @@ pub spec fn is_step_for(step: Step, line: ProgramLine, lines: [ProgramLine]) -> 
     and every at, other in lines { step.after.has(at) == line.after.has(other.id) }
 }
 
+pub spec fn has_marked_blocks(blocks: [Block], lines: [ProgramLine]) -> Bool {
+  every block: Block { blocks.has(block) == is_marked(block, lines) }
+}
+
+pub spec fn is_marked(block: Block, lines: [ProgramLine]) -> Bool {
+  lines.get(block.first) is some(first)
+    and lines.get(block.last) is some(last)
+    and first.block_ends.has(last.id)
+}
+
 // Whether the lines make a puzzle. The limits are the ones in NOTES.md.
 pub spec fn is_well_formed(lines: [ProgramLine], decoys: [DecoyLine]) -> Bool {
   2 <= lines.size <= 16
     and decoys.size <= 8
     and lines.all_distinct(line => line.id)
     and (every at, line in lines { can_go_below(line, lines[..at]) })
+    and has_proper_blocks(lines)
     and every decoy in decoys { tidied(decoy.text) is not none }
 }
 
@@ -66,6 +83,25 @@ pub spec fn can_go_below(line: ProgramLine, above: [ProgramLine]) -> Bool {
   tidied(line.text) is not none and every id in line.after {
     any other in above { other.id == id }
   }
+}
+
+// Whether each block is marked once and ends further down, and none partly overlaps another.
+pub spec fn has_proper_blocks(lines: [ProgramLine]) -> Bool {
+  (every at, line in lines {
+    line.block_ends.all_distinct(id => id) and every id in line.block_ends {
+      any below in at + 1..lines.size { lines[below].id == id }
+    }
+  })
+    and every one: Block {
+      every other: Block {
+        if is_marked(one, lines) and is_marked(other, lines) {
+          one.last < other.first
+            or other.last < one.first
+            or one.is_within(other)
+            or other.is_within(one)
+        }
+      }
+    }
 }
 
 // Fails with a message for the mentor if the lines don't make a puzzle.
@@ -94,7 +130,11 @@ pub fn solution_of(lines: [ProgramLine], decoys: [DecoyLine]) -> Solution {
     steps.push(step_of(lines, at))
   }
 
-  Solution { steps, decoys: decoys.map(decoy => tidied(decoy.text) else fail bad_length()) }
+  Solution {
+    steps,
+    decoys: decoys.map(decoy => tidied(decoy.text) else fail bad_length()),
+    blocks: blocks_of(lines),
+  }
 }
 
 fn step_of(lines: [ProgramLine], at: Int) -> Step {
@@ -122,6 +162,44 @@ fn position_above(lines: [ProgramLine], at: Size, id: Int) -> Int {
 
   found
 }
+
+// They're sorted, so the order in which they were marked makes no difference.
+fn blocks_of(lines: [ProgramLine]) -> List<Block> {
+  proved require lines.all_distinct(line => line.id)
+  claim succeeds == has_proper_blocks(lines)
+  claim if succeeds { has_marked_blocks(result, lines) }
+
+  var blocks = List<Block>()
+  for first, line in lines {
+    for id in line.block_ends {
+      last = lines.find_where(other => other.id == id)
+        else fail calls.invalid("The block at line {first + 1} takes in a line that isn't there.")
+      block = Block { first, last }
+      if objection_to(block, blocks) is some(reason) { fail calls.invalid(reason) }
+      blocks.push(block)
+    }
+  }
+
+  blocks.sorted_by(block => (block.first, block.last))
+}
+
+// Returns the reason, if this block can't be marked as well as the others.
+pub fn objection_to(block: Block, others: [Block]) -> Text? {
+  if block.last <= block.first {
+    return "The block at line {block.first + 1} needs two or more lines."
+  }
+
+  if others.has(block) { return "Lines {span_of(block)} are already a block." }
+  crossed = try others.first_where(other => {
+    other.first < block.first <= other.last < block.last
+      or block.first < other.first <= block.last < other.last
+  })
+
+  "Blocks {span_of(crossed)} and {span_of(block)} partly overlap. Put one inside the other, or keep them apart."
+}
+
+// The block's line numbers, as a mentor reads them.
+pub fn span_of(block: Block) -> Text { "{block.first + 1}–{block.last + 1}" }
 
 // Lines that look the same have to be the same text, or they wouldn't be interchangeable.
 fn tidied(line: Str) -> LineText? {

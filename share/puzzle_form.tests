@@ -1,13 +1,23 @@
-import ./solution { Sketch, sketched, tea, Word }
+import ./solution { Sketch, sketched, tea, two_loops, Word }
 
 pub fn tea_form() -> PuzzleForm { PuzzleForm.of("Tea", "Make a cup of tea.", tea) }
+
+pub fn loops_form() -> PuzzleForm { PuzzleForm.of("Two loops", "Clap and jump.", two_loops) }
+
+// The same with other blocks, which are given by their line numbers, and needn't be valid.
+pub fn loops_marked(blocks: [(Int, Int)]) -> PuzzleForm {
+  var form = loops_form()
+  for edit marked in form.lines { marked.block_ends.clear() }
+  for (first, last) in blocks { form.lines[first - 1].block_ends.push(last - 1) }
+  form
+}
 
 fn line(id: Int, text: LineText, after: List<Int> = []) -> ProgramLine {
   ProgramLine { id, text, after }
 }
 
 test "a solution comes back from its form" (sketches: List<Sketch>, decoys: List<Word>) {
-  answer = Solution { ..sketched(sketches, decoys), blocks: [] }
+  answer = sketched(sketches, decoys)
   form = PuzzleForm.of("Title", "Task", answer)
   expect solution_of(form.lines, form.decoys) == answer
 }
@@ -22,6 +32,20 @@ test "a line can't come after itself, a later line or one that's gone" {
     and e.message == "Line 1 has to come after line 2, but isn't below it."
   expect solution_of([line(0, "a"), line(1, "b", after: [each(1, 9)])], []) fails _
   expect solution_of([line(0, "a"), line(0, "b")], []) fails _
+}
+
+test "blocks follow the lines' ids, whatever order they were marked in" {
+  opening = ProgramLine { id: 7, text: "a", block_ends: each([1, 0], [0, 1]) }
+  expect solution_of([opening, line(0, "b"), line(1, "c")], []).blocks
+    == [Block { first: 0, last: 1 }, Block { first: 0, last: 2 }]
+}
+
+test "blocks can lie inside each other as deep as the lines allow" {
+  lines = List.filled_by(16, id => {
+    ProgramLine { id, text: "hop", block_ends: if id < 15 { [15] } else { [] } }
+  })
+
+  expect solution_of(lines, []).blocks.size == 15
 }
 
 test "a puzzle has 2 to 16 lines, and up to 8 decoys" {

@@ -3,7 +3,7 @@ import server/access_test { Customer }
 import server/scenarios { anonymous, TestClient }
 import server/two_worlds
 import ../share/puzzle_form { PuzzleForm, tea_form }
-import ../share/solution { Solution, Step }
+import ../share/solution { lines_at, Solution, Step, two_loops }
 import ./account { joined, signed_in }
 import ./main { play }
 import ./people { invited }
@@ -51,15 +51,21 @@ test "a learner can't tell that a hidden puzzle exists" with scenarios {
 // secrecy.stet proves this of the exports. These tests cover the whole server, with its routes and
 // its encoding.
 
-// Ann plays `scene` on the puzzle about tea, and on one with the same lines but another answer.
-fn compare_with_tea(other_answer: Solution, except: [Str], scene: concurrent fn(TestClient, Str)) {
+// Ann plays `scene` on two puzzles that have the same lines, but different answers.
+fn compare(
+  answer: Solution,
+  other_answer: Solution,
+  except: [Str],
+  scene: concurrent fn(TestClient, Str),
+) {
+  one = PuzzleForm.of(tea_form().title, tea_form().task, answer)
   other = PuzzleForm.of(tea_form().title, tea_form().task, other_answer)
   two_worlds.run(play, worlds => {
     (id, admin, ann) = (published(), signed_in("admin"), joined("ann"))
     _ = worlds.secretly_either(
       owner: admin,
       outsiders: [copy ann, anonymous()],
-      () => admin.post_call(Server.puzzles.update(id, Edit.of(tea_form(), tea_form()))),
+      () => admin.post_call(Server.puzzles.update(id, Edit.of(tea_form(), one))),
       () => admin.post_call(Server.puzzles.update(id, Edit.of(tea_form(), other))),
     )
     scene(ann, id)
@@ -78,7 +84,7 @@ test "a learner can't tell what the constraints or the decoys are" with scenario
     decoys: ["bag in cup", "pour"],
   }
 
-  compare_with_tea(other_answer, tries_and_help, (ann, id) => check_each(ann, id, [
+  compare(solution.tea, other_answer, tries_and_help, (ann, id) => check_each(ann, id, [
     correct.reversed(),
   ]))
 }
@@ -91,7 +97,7 @@ test "help and refusals don't tell a learner which decoy is left" with scenarios
     decoys: ["pour", "freeze"],
   }
 
-  compare_with_tea(other_answer, tries_and_help, (ann, id) => {
+  compare(solution.tea, other_answer, tries_and_help, (ann, id) => {
     expect ask_for_help(ann, id) fails _
     check_each(ann, id, [["freeze"]])
     ask_for_help(ann, id)
@@ -114,10 +120,23 @@ test "no try tells a learner how the mentor wrote the constraints" with scenario
     Step { text: "pour", after: [0, 1, 2] },
   ]
 
-  compare_with_tea(Solution { ..solution.tea, steps }, [], (ann, id) => {
+  compare(solution.tea, Solution { ..solution.tea, steps }, [], (ann, id) => {
     check_each(ann, id, [["boil kettle"], correct.reversed()])
     ask_for_help(ann, id)
     check_each(ann, id, [["pour"]])
+  })
+}
+
+// Each try gets the same pointer in both. With blocks, mentors read that the second interrupted
+// one.
+test "a learner can't tell that there are blocks until a check's outcome differs" with scenarios {
+  set_time_limit(5m)
+  compare(two_loops, Solution { ..two_loops, blocks: [] }, tries_and_help, (ann, id) => {
+    for numbers in [[1, 2, 4, 5, 3], [1, 5, 2, 3, 4, 6], [4, 5, 6, 1, 2, 3]] {
+      check_each(ann, id, [lines_at(two_loops, numbers)])
+      _ = ann.send(Server.practice.board(id))
+      expect ask_for_help(ann, id) fails _
+    }
   })
 }
 
