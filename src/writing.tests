@@ -2,7 +2,7 @@
 import calls { Edit }
 import test_tabs { BrowserTab, css }
 import server/scenarios { wait }
-import ../share/puzzle_form { ProgramLine, PuzzleForm, tea_form }
+import ../share/puzzle_form { loops_form, loops_marked, ProgramLine, PuzzleForm, tea_form }
 import ./account { joined, sign_in_by_form, signed_in }
 import ./main { play }
 import ./practice { check_each, salted }
@@ -141,5 +141,116 @@ test "the editor copes with 16 lines that can go in very many orders" {
     expect tab.is_visible("Over 50 orders are accepted") and tab.is_disabled("Add a line")
     tab.click("Allow only this order")
     expect tab.is_visible("1 order is accepted")
+  })
+}
+
+// ## Blocks
+
+fn shown_blocks(tab: BrowserTab) -> List<Text> { tab.texts(css("[aria-label^=Unmark]")) }
+
+// How many brackets are drawn beside each of the first `count` lines.
+fn bracket_counts(tab: BrowserTab, count: Int) -> List<Int> {
+  List.filled_by(count, at => tab.count(css("li:nth-child({at + 1}) .bracket")))
+}
+
+fn move_by_keys(tab: BrowserTab, from: Int, to: Int) {
+  tab.press_in("Move line {from}", "space")
+  for _ in 0..(to - from).abs() {
+    tab.press(if to < from { "up" } else { "down" })
+  }
+
+  tab.press("space")
+}
+
+test "a mentor marks blocks by mouse or keyboard, and the accepted orders follow" {
+  play(() => {
+    tab = signed_in("admin").open_tab("/puzzles/{published(loops_marked([]))}/edit")
+    expect tab.is_visible("14 orders are accepted")
+    tab.click("Start a block at line 1")
+    tab.click("End the block at line 3")
+    tab.press_in("Start a block at line 6", "enter")
+    tab.press_in("End the block at line 4", "space")
+    expect shown_blocks(tab) == ["Block 1–3", "Block 4–6"]
+      and tab.is_visible("2 orders are accepted")
+    wait(5s)
+    tab.reload()
+    tab.click("Save")
+    expect only_puzzle() == loops_form()
+  })
+}
+
+test "a mentor unmarks a block, and the focus stays at its line" {
+  play(() => {
+    tab = signed_in("admin").open_tab("/puzzles/{published(loops_form())}/edit")
+    tab.press_in("Unmark block 4–6", "enter")
+    expect shown_blocks(tab) == ["Block 1–3"] and tab.is_focused("Start a block at line 4")
+    expect tab.is_visible("4 orders are accepted")
+    tab.click("Save")
+    expect only_puzzle() == loops_marked([(1, 3)])
+  })
+}
+
+test "the editor says why a block can't be marked, and marking can be canceled" {
+  play(() => {
+    tab = signed_in("admin").open_tab("/puzzles/{published(loops_marked([(1, 3)]))}/edit")
+    tab.click("Start a block at line 3")
+    tab.click("End the block at line 5")
+    expect tab.has_text(css(".marks .alert"), "Blocks 1–3 and 3–5 partly overlap.")
+    if each(true, false) { tab.press("escape") } else { tab.click("Cancel the block at line 3") }
+    expect tab.count(css(".marks .alert")) == 0
+    tab.click("Start a block at line 1")
+    tab.click("End the block at line 3")
+    expect tab.is_visible("Lines 1–3 are already a block.") and shown_blocks(tab) == ["Block 1–3"]
+  })
+}
+
+test "the editor and the answer both show what each block covers" {
+  play(() => {
+    id = published(loops_marked([(1, 3), (1, 5), (4, 5)]))
+    tab = signed_in("admin").open_tab("/puzzles/{id}/edit")
+    expect bracket_counts(tab, 6) == [2, 2, 2, 2, 2, 0]
+    tab.click("Cancel")
+    tab.click("Answer")
+    expect bracket_counts(tab, 6) == [2, 2, 2, 2, 2, 0]
+    expect tab.texts(css(".answer li:has(.opens) .line-number")) == ["1", "4"]
+    expect tab.texts(css(".answer li:has(.closes) .line-number")) == ["3", "5"]
+    expect tab.texts(css(".answer .badge:not(.primary)")) == ["block 1–3", "block 1–5", "block 4–5"]
+  })
+}
+
+test "a line joins a block and leaves it, and a block with one line goes" {
+  play(() => {
+    tab = signed_in("admin").open_tab("/puzzles/{published(loops_form())}/edit")
+    tab.click("Add a line")
+    expect tab.is_focused("Line 7")
+    tab.type("Line 7", "wave")
+    tab.click("Line 7 comes after line 6")
+    move_by_keys(tab, 7, 3)
+    expect tab.value("Line 3") == "wave" and shown_blocks(tab) == ["Block 1–4", "Block 5–7"]
+    move_by_keys(tab, 3, 7)
+    expect tab.value("Line 7") == "wave" and shown_blocks(tab) == ["Block 1–3", "Block 4–6"]
+    tab.click("Remove line 5")
+    expect shown_blocks(tab) == ["Block 1–3", "Block 4–5"]
+    tab.click("Remove line 5")
+    expect shown_blocks(tab) == ["Block 1–3"]
+    tab.click("Save")
+    expect only_puzzle().lines.map(line => line.block_ends) == [[2], [], [], [], []]
+  })
+}
+
+test "a block isn't put around other lines when a second mentor has changed them" {
+  play(() => {
+    (unmarked, admin) = (loops_marked([]), signed_in("admin"))
+    id = published(unmarked)
+    tab = admin.open_tab("/puzzles/{id}/edit")
+    tab.click("Start a block at line 1")
+    tab.click("End the block at line 3")
+    longer = PuzzleForm { ..unmarked, lines: [ProgramLine { id: 9, text: "bow" }] + unmarked.lines }
+    theirs = admin.send(Server.puzzles.update(id, Edit.of(unmarked, longer)))
+
+    wait(15s)
+    tab.click("Save")
+    expect only_puzzle() == theirs
+    expect tab.value("Line 1") == "repeat 3 times:" and shown_blocks(tab) == ["Block 1–3"]
   })
 }

@@ -1,9 +1,11 @@
-// The part of the editor for a puzzle's lines, its constraints and its decoys.
+// The part of the editor for a puzzle's lines, its constraints, its blocks and its decoys.
 import editing { Draft }
 import icons { Icon }
 import extra/sortable { Sortable }
-import ../../share/puzzle_form { PuzzleForm }
-import ../../share/solution { max_decoys, max_steps, min_steps }
+import ../../share/puzzle_form { objection_to, PuzzleForm, span_of }
+import ../../share/solution { Block, max_decoys, max_steps, min_steps }
+import ./block_moves
+import ./brackets { blocks_between, Brackets }
 
 fn new_id() -> Int { Random.below(1 << 50) }
 
@@ -13,6 +15,18 @@ fn line_ids(draft: Draft<PuzzleForm>) -> List<Int> {
 
 fn awaited_ids(draft: Draft<PuzzleForm>, at: Int) -> List<Int> {
   draft.lines[at].after.value() else []
+}
+
+fn marked_blocks(draft: Draft<PuzzleForm>) -> List<Block> {
+  blocks_between(line_ids(draft), draft.lines.map(line => line.block_ends.value() else []))
+}
+
+fn set_blocks(edit draft: Draft<PuzzleForm>, blocks: [Block]) {
+  ids = line_ids(draft)
+  for at in 0..ids.size {
+    ends = blocks.filter(block => block.first == at).map(block => block.last).sorted()
+    draft.lines[at].block_ends.set(ends.map(last => ids[last]))
+  }
 }
 
 // Most lines of a program follow the one above, so a new one starts out that way.
@@ -27,13 +41,21 @@ pub fn add_line(edit draft: Draft<PuzzleForm>, id: Int) {
 fn remove_line(edit draft: Draft<PuzzleForm>, id: Int) {
   position = line_ids(draft).find(id) else return
   inherited = awaited_ids(draft, position)
+  blocks = block_moves.after_removal(marked_blocks(draft), position)
   _ = draft.lines.remove(position)
+  set_blocks(edit draft, blocks)
   for at in 0..draft.lines.size {
     awaited = awaited_ids(draft, at)
     if awaited.has(id) {
       draft.lines[at].after.set(Set.of(awaited + copy inherited).keys().filter(it => it != id))
     }
   }
+}
+
+fn move_line(edit draft: Draft<PuzzleForm>, from: Size, to: Size) {
+  blocks = block_moves.after_move(marked_blocks(draft), from, to)
+  draft.lines.insert(to, draft.lines.remove(from))
+  set_blocks(edit draft, blocks)
 }
 
 fn chain_lines(edit draft: Draft<PuzzleForm>) {
@@ -43,7 +65,9 @@ fn chain_lines(edit draft: Draft<PuzzleForm>) {
 
 pub view LineEditor(edit draft: Draft<PuzzleForm>) {
   var focused_id: Int? = none
+  var start_id: Int? = none  // of the line where a block is being marked from
   live ids = line_ids(@draft)
+  live blocks = marked_blocks(@draft)
 
   fn add() {
     if @draft.lines.size >= max_steps { return }
@@ -61,7 +85,7 @@ pub view LineEditor(edit draft: Draft<PuzzleForm>) {
     <hgroup>
       <h2>"The program"</h2>
       <p>
-        "Write it in one order that works, and mark what each line must come after. Any order that keeps to your marks is accepted."
+        "Write it in one order that works, and mark what each line must come after. Mark a block around lines that must stay together, such as a loop. Any order that keeps to your marks is accepted."
       </p>
     </hgroup>
     <Sortable
@@ -70,10 +94,11 @@ pub view LineEditor(edit draft: Draft<PuzzleForm>) {
       name={id => "line {(@ids.find(id) else 0) + 1}"}
       label="The program's lines"
       by_handle_only
-      on.move={@draft.lines.insert(value.to.index, @draft.lines.remove(value.from.index))}
+      on.move={move_line(edit @draft, value.from.index, value.to.index)}
     >
       view row(id) {
         at = @ids.find(id) else return
+        <Brackets blocks={@blocks} at={at}/>
         <div class="edited-line">
           <span class="line-number">"{at + 1}"</span>
           <div>
@@ -85,6 +110,8 @@ pub view LineEditor(edit draft: Draft<PuzzleForm>) {
               required
               autocomplete="off"
               autofocus={@focused_id == id}
+              // Otherwise a new line would take the focus from its handle as it's moved.
+              on.blur={if @focused_id == id { @focused_id = none }}
               on.keydown.enter.prevent={go_below(at)}
             />
           </div>
@@ -97,7 +124,10 @@ pub view LineEditor(edit draft: Draft<PuzzleForm>) {
           >
             <Icon name={icons.trash_2}/>
           </button>
-          <Constraints draft={edit @draft} at={at}/>
+          <div class="marks">
+            <Constraints draft={edit @draft} at={at}/>
+            <BlockButtons draft={edit @draft} at={at} start_id={edit @start_id}/>
+          </div>
         </div>
       }
     </Sortable>
@@ -138,6 +168,72 @@ view Constraints(edit draft: Draft<PuzzleForm>, at: Int) {
       }
     </div>
   }
+}
+
+// A block is marked by two presses, one at each end, and is unmarked at its first line.
+view BlockButtons(edit draft: Draft<PuzzleForm>, at: Int, edit start_id: Int?) {
+  live ids = line_ids(@draft)
+  live blocks = marked_blocks(@draft)
+  live start = if @start_id is some(id) { @ids.find(id) } else { none }
+  var refusal: Text? = none
+
+  fn press() {
+    if @start is not some(from) {
+      @start_id = @ids[at]
+      return
+    }
+
+    if from != at {
+      block = Block { first: min(from, at), last: max(from, at) }
+      @refusal = objection_to(block, @blocks)
+      if @refusal is not none { return }
+      set_blocks(edit @draft, @blocks + [block])
+    }
+
+    @start_id = none
+  }
+
+  fn unmark(block: Block) {
+    set_blocks(edit @draft, @blocks.filter(other => other != block))
+    Window.focus("block-{at}")
+  }
+
+  task forget_refusal {
+    restart on (@start, @blocks)
+
+    @refusal = none
+  }
+
+  <div class="block-buttons">
+    for block in @blocks if block.first == at key block.last {
+      <button
+        type="button"
+        class="small"
+        aria-label="Unmark block {span_of(block)}"
+        on.click={unmark(block)}
+      >
+        "Block {span_of(block)}"<Icon name={icons.x}/>
+      </button>
+    }
+    label = match @start {
+      none => "Start a block"
+      some(from) if from == at => "Cancel the block"
+      some(_) => "End the block"
+    }
+    <button
+      id="block-{at}"
+      type="button"
+      class="small"
+      class.ghost={@start is none}
+      class.primary={@start == at}
+      aria-label="{label} at line {at + 1}"
+      on.click={press()}
+      on.keydown.escape={@start_id = none}
+    >
+      {label}
+    </button>
+  </div>
+  if @refusal is some(reason) { <p class="alert danger" role="alert">{reason}</p> }
 }
 
 pub view DecoyEditor(edit draft: Draft<PuzzleForm>) {

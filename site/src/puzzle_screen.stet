@@ -4,10 +4,11 @@ import icons { Icon }
 import router
 import widgets/dialog
 import widgets/tabs
-import ../../share/puzzle_form { PuzzleForm }
+import ../../share/puzzle_form { PuzzleForm, span_of }
 import ../../src/puzzles { FullPuzzle }
 import ../../src/results
 import ./accepted_orders { AcceptedOrders }
+import ./brackets { blocks_between, Brackets }
 import ./layout { Shell }
 import ./parts { BackLink }
 import ./results_panel { ResultsPanel }
@@ -90,6 +91,8 @@ view Actions(puzzle: FullPuzzle) {
 
 // A saved line's id is its position.
 view AnswerPanel(puzzle: PuzzleForm) {
+  live blocks = blocks_between(puzzle.lines.map(it => it.id), puzzle.lines.map(it => it.block_ends))
+
   <div class="with-aside">
     <div class="stack">
       <h2>"Lines and constraints"</h2>
@@ -97,12 +100,18 @@ view AnswerPanel(puzzle: PuzzleForm) {
         for line in puzzle.lines key line.id {
           <li>
             <span class="line-number">"{line.id + 1}"</span>
+            <Brackets blocks={@blocks} at={line.id}/>
             <div class="line">{line.text}</div>
-            if not line.after.is_empty() {
-              <span class="badge primary">
-                "after {line.after.map(id => "{id + 1}").join(", ")}"
-              </span>
-            }
+            <span class="marks">
+              for block in @blocks if block.first == line.id key block.last {
+                <span class="badge">"block {span_of(block)}"</span>
+              }
+              if not line.after.is_empty() {
+                <span class="badge primary">
+                  "after {line.after.map(id => "{id + 1}").join(", ")}"
+                </span>
+              }
+            </span>
           </li>
         }
       </ol>
