@@ -109,18 +109,18 @@ test "a mentor adds the samples, and then tries, hides, copies and deletes one" 
     expect tab.has_text(css("main"), "“pick up the gem” is missing.")
     tab.back()
     tab.click("Hide")
-    expect ann.send(Server.practice.list()).size == 5
+    expect ann.send(Server.practice.list()).size == 6
 
     tab.click("Make a copy")
     expect tab.value("Title") == "Fetch the gem (copy)"
     tab.click("Cancel")
     tab.click("Publish")
-    expect ann.send(Server.practice.list()).size == 6
+    expect ann.send(Server.practice.list()).size == 7
     tab.click("Delete")
     tab.click("Delete it")
-    expect tab.address() == "/" and table_column(tab, 2).size == 6
-    expect table_column(tab, 2)[5] == "Fetch the gem Hidden"
-    expect table_column(tab, 1) == ["1", "2", "3", "4", "5", ""]
+    expect tab.address() == "/" and table_column(tab, 2).size == 7
+    expect table_column(tab, 2)[6] == "Fetch the gem Hidden"
+    expect table_column(tab, 1) == ["1", "2", "3", "4", "5", "6", ""]
   })
 }
 

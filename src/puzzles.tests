@@ -94,6 +94,6 @@ test "only a mentor can add the samples, and only once" with scenarios {
     expect ann.send(Server.puzzles.add_samples()) fails e and e.kind is :forbidden
     admin.send(Server.puzzles.add_samples())
     expect admin.send(Server.puzzles.add_samples()) fails e and e.kind is :invalid
-    expect titles(ann).size == 6 and titles(ann)[0] == "A cup of tea"
+    expect titles(ann).size == 7 and titles(ann)[0] == "A cup of tea"
   })
 }

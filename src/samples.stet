@@ -1,9 +1,9 @@
 // Puzzles that a new club can start with, from the easiest to the hardest.
-import ../share/solution { Solution, Step }
+import ../share/solution { Block, Solution, Step }
 import ./state { Puzzle }
 
 pub fn all() -> List<(Puzzle, Solution)> {
-  [tea(), square(), swap(), robot(), average(), guessing()]
+  [tea(), square(), swap(), robot(), average(), guessing(), chores()]
 }
 
 fn step(text: Str, after: List<Int> = []) -> Step { Step { text, after } }
@@ -101,4 +101,22 @@ fn guessing() -> (Puzzle, Solution) {
     "say the secret number",
   ]
   (Puzzle { title: "The guessing game", task }, Solution { steps, decoys })
+}
+
+fn chores() -> (Puzzle, Solution) {
+  task = "Water every plant from a full can, and feed every fish. Do the two jobs in either order, and then go out to play."
+  steps = [
+    step("fill the can"),
+    step("for each plant:", after: [0]),
+    step("water the plant", after: [1]),
+    step("end for", after: [2]),
+    step("for each fish:"),
+    step("feed the fish", after: [4]),
+    step("end for", after: [5]),
+    step("go out to play", after: [3, 6]),
+  ]
+
+  blocks: List<Block> = [Block { first: 1, last: 3 }, Block { first: 4, last: 6 }]
+  decoys: List<Text> = ["water the fish", "feed the plant"]
+  (Puzzle { title: "Morning chores", task }, Solution { steps, decoys, blocks })
 }

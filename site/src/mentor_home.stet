@@ -29,7 +29,7 @@ pub view MentorHome() {
     <div class="empty">
       <Icon name={icons.puzzle}/>
       <h2>"No puzzles yet"</h2>
-      <p>"Write your own, or publish six that are ready for beginners."</p>
+      <p>"Write your own, or publish seven that are ready for beginners."</p>
       <button on.click={await Server.puzzles.add_samples()}>"Add the sample puzzles"</button>
     </div>
   } else {
