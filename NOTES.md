@@ -45,7 +45,7 @@ The rules:
 - A sign-in lasts 30 days, whether or not it's used.
 - A tried puzzle's title and task can still be changed. To correct its lines, a mentor makes a copy. That's a new puzzle, so help with the original doesn't count against it.
 - A former mentor counts like any learner, though she has seen the answers.
-- On a phone, picking a line or putting one back never moves another line in the pile. The pile takes only part of the screen, and scrolls if its lines don't fit.
+- On a phone, the pile is in two columns, to bring the program closer. A picked line keeps its place there, so picking a line or putting one back never moves another in the pile.
 - A new puzzle is hidden until a mentor publishes it. Published puzzles are numbered from the oldest, and can be done in any order.
 - The sample puzzles can only be added while the club has none.
 - Someone who is disabled or becomes a mentor is still listed under the puzzles that she tried. When she tries one of those as a mentor, the decoys that she had removed are still gone.

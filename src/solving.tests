@@ -1,11 +1,12 @@
 // A learner solves puzzles through the page.
-import test_tabs { BrowserTab, css }
+import test_tabs { BoundingBox, BrowserTab, css }
 import server/scenarios { becomes_true, wait }
 import ../share/puzzle_form { DecoyLine, ProgramLine, PuzzleForm, tea_form }
 import ./account { joined, sign_in_by_form, signed_in }
 import ./main { play }
 import ./practice { ask_for_help, check_each, correct, poured_early, salted }
 import ./puzzles { published }
+import ./samples
 
 with scenarios, test_tabs
 
@@ -287,5 +288,43 @@ test "help that takes a spare copy doesn't call the needed line a decoy" {
     ask_for_help(ann, id)
     tab = ann.open_tab("/puzzles/{id}")
     expect tab.texts(css(".removed small")) == ["One copy removed"]
+  })
+}
+
+test "on a phone, the program starts on the screen below nine lines" {
+  play(() => {
+    (puzzle, answer) = copy samples.all()[6]
+    tab = joined("ann")
+      .open_tab("/puzzles/{published(PuzzleForm.of(puzzle.title, puzzle.task, answer))}")
+    tab.resize(375, 667)
+    pick(tab, ["fill the can"])
+    first_row = tab.bounding_box(css(".placed"))
+    expect tab.count(css(".tile")) == 9 and first_row.y + first_row.height <= 667.0
+    expect tab.bounding_boxes(css(".tile")).all(tile => tile.height >= 44.0)
+    expect not tab.overflows_horizontally(css("html"))
+  })
+}
+
+// Where the tiles are, measured from the top of the pile.
+fn tiles(tab: BrowserTab) -> List<BoundingBox> {
+  top = tab.bounding_box(css(".pile")).y
+  tab.bounding_boxes(css(".tile")).map(box => BoundingBox { ..box, y: box.y - top })
+}
+
+test "on a phone, nothing in the pile moves as lines are picked, missed and put back" {
+  play(() => {
+    long = "walk to the far end of the garden, and look behind the shed"
+    lines: List<Text> = ["hop", long, "turn left and right", long, "rest for a while"]
+    tab = joined("ann").open_tab("/puzzles/{published_chain(lines)}")
+    tab.resize(390, 800)
+    at_first = tiles(tab)
+    for line in lines {
+      tab.click("Pick {line}")
+      expect tiles(tab) == at_first
+    }
+
+    tab.click("Put back line 2, {long}")
+    tab.click("Check my program")
+    expect tab.is_visible("Missing") and tiles(tab) == at_first
   })
 }

@@ -13,6 +13,7 @@ section > *, [role=status] p { margin-block: 0 }
 .tile :global(svg) { flex: none; color: var(--primary-text) }
 .tile:hover { border-color: var(--primary) }
 .tile[aria-disabled=true] { border: 1px dashed var(--border); background: none; color: var(--muted-foreground) }
+.badges { display: contents }
 .removed li { padding: 0.4rem 0.85rem; color: var(--muted-foreground) }
 
 .sheet { padding: 0.6rem; border-radius: calc(var(--radius) + 0.3rem); background: var(--tint) }
@@ -27,5 +28,18 @@ section > *, [role=status] p { margin-block: 0 }
 .sheet:has(.placed) .slot { margin-top: 0.4rem }
 
 @media (max-width: 50rem) {
-  .workbench { grid-template-columns: minmax(0, 1fr); gap: 1.5rem }
+  .workbench { grid-template-columns: minmax(0, 1fr); gap: 1.25rem }
+
+  /* The program is under the pile here, so the pile is packed into two columns. Closing the gaps that picked
+     lines leave would move the rest from under her finger, so only a tile's text decides its size. */
+  .pile { grid-template-columns: repeat(2, minmax(0, 1fr)) }
+  .pile li { display: grid; margin: 0 }
+  .tile { position: relative; padding: 0.4rem 0.5rem 0.2rem }
+  .tile[aria-disabled=true] { padding-bottom: calc(0.2rem + 2px) }
+  .tile .line { font-size: 0.85rem; line-height: 1.2 }
+  .tile :global(svg) { display: none }
+  .badges { position: absolute; top: -0.5rem; inset-inline-end: 0.4rem; display: flex; gap: 0.25rem; pointer-events: none }
+  .badges .badge { min-height: 0; padding-block: 0; font-size: 0.75rem; line-height: 1.2 }
+  .removed { gap: 0.25rem }
+  .removed li { min-height: 0; padding: 0 0.5rem }
 }

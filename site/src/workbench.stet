@@ -136,8 +136,10 @@ view StackButton(stack: Stack, left: Int, is_missing: Bool, on.pick) {
       on.click={if left > 0 { on.pick() }}
     >
       <span class="line">{stack.line}</span>
-      if is_missing { <span class="badge warning">"Missing"</span> }
-      if stack.copies > 1 and left > 0 { <span class="badge">"{left} left"</span> }
+      <span class="badges">
+        if is_missing { <span class="badge warning">"Missing"</span> }
+        if stack.copies > 1 and left > 0 { <span class="badge">"{left} left"</span> }
+      </span>
       if left > 0 { <Icon name={icons.plus}/> }
     </button>
   </li>
