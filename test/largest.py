@@ -1,8 +1,8 @@
 #!/usr/bin/env python3
-"""Has a learner solve the slowest puzzle that the built server allows, and times each call.
+"""Has a learner solve the slowest puzzles that the built server allows, and times each call.
 
-It has 16 identical lines of full length and no constraints, so the search has to keep every set of
-steps.
+They have up to 16 identical lines of full length and hardly any constraints, so the search has to
+keep as many sets of steps as their blocks allow.
 """
 import http.cookiejar
 import json
@@ -14,7 +14,18 @@ import urllib.request
 
 URL = os.environ["URL"]
 LIMIT_SECONDS = 5
+CHECK_LIMIT_SECONDS = 1
 LINE = "é" * 120
+OTHER = "é" * 119 + "è"
+
+# Each is a list of blocks, which are given by their first and last positions.
+SHAPES = [
+    [],
+    [(0, 15)],
+    [(0, 15), (0, 14), (0, 13)],
+    [(0, last) for last in range(1, 16)],
+    [(first, first + size - 1) for size in (2, 4, 8, 16) for first in range(0, 16, size)],
+]
 
 
 def new_browser():
@@ -28,7 +39,8 @@ def new_browser():
         reply = opener.open(request, timeout=30).read()
         seconds = time.monotonic() - started
         print(f"{route}: {seconds:.3f} s")
-        assert seconds < LIMIT_SECONDS, f"{route} was too slow"
+        limit = CHECK_LIMIT_SECONDS if route == "practice/check" else LIMIT_SECONDS
+        assert seconds < limit, f"{route} was too slow"
         return json.loads(reply or "null")
 
     return call
@@ -43,13 +55,29 @@ def wait_for_log(pattern):
     raise TimeoutError(f"the server never logged {pattern}")
 
 
-def publish_puzzle():
+def sign_in_mentor():
     mentor = new_browser()
     mentor("account/sign_in", email="admin@example.com", password="a-long-password")
+    return mentor
+
+
+def join_learner():
+    learner = new_browser()
+    account = {"name": "Ann", "email": "ann@example.com", "password": "a-long-password"}
+    learner("account/join", **account)
+    learner("account/join", code=wait_for_log(r"mail: +(\w{4}-\w{4}-\w{4})")[1], **account)
+    return learner
+
+
+def publish_puzzle(mentor, blocks, last_line=LINE, last_after=()):
+    lines = [{"id": id, "text": LINE, "after": [], "block_ends": []} for id in range(16)]
+    lines[15] |= {"text": last_line, "after": list(last_after)}
+    for first, last in blocks:
+        lines[first]["block_ends"].append(last)
     form = {
         "title": "Largest",
         "task": "Any order will do.",
-        "lines": [{"id": id, "text": LINE, "after": []} for id in range(16)],
+        "lines": lines,
         "decoys": [{"id": id, "text": LINE} for id in range(8)],
     }
     id = mentor("puzzles/add", form=form)
@@ -57,15 +85,18 @@ def publish_puzzle():
     return id
 
 
-def solve(id):
-    learner = new_browser()
-    account = {"name": "Ann", "email": "ann@example.com", "password": "a-long-password"}
-    learner("account/join", **account)
-    learner("account/join", code=wait_for_log(r"mail: +(\w{4}-\w{4}-\w{4})")[1], **account)
+def solve(learner, id):
     learner("practice/check", id=id, program=[LINE] * 24)
     learner("practice/remove_decoy", id=id)
     learner("practice/check", id=id, program=[LINE] * 16)
     assert learner("practice/board", id=id)["standing"] == "helped"
+
+
+def misplace(mentor, learner, id):
+    """Goes wrong halfway, where there are the most ways to read the lines above."""
+    learner("practice/check", id=id, program=[LINE] * 7 + [OTHER] + [LINE] * 8)
+    assert learner("practice/board", id=id)["latest"]["hint"] == {"misplaced": 7}
+    assert len(mentor("results/of_puzzle", id=id)["mistakes"]) == 1
 
 
 settings = {"ADMIN_EMAIL": "admin@example.com", "ADMIN_PASSWORD": "a-long-password", "SMTP": "log"}
@@ -73,7 +104,11 @@ with open("server.log", "w") as log:
     server = subprocess.Popen([os.environ["PROGRAM"]], env=os.environ | settings, stdout=log, stderr=log)
 try:
     wait_for_log("listening")
-    solve(publish_puzzle())
+    mentor, learner = sign_in_mentor(), join_learner()
+    for blocks in SHAPES:
+        print(f"blocks: {blocks}")
+        solve(learner, publish_puzzle(mentor, blocks))
+        misplace(mentor, learner, publish_puzzle(mentor, blocks, OTHER, range(15)))
 finally:
     server.terminate()
     server.wait()
