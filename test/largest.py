@@ -4,17 +4,8 @@
 They have up to 16 identical lines of full length and hardly any constraints, so the search has to
 keep as many sets of steps as their blocks allow.
 """
-import http.cookiejar
-import json
-import os
-import re
-import subprocess
-import time
-import urllib.request
+from built_server import new_browser, running, signed_in, wait_for_log
 
-URL = os.environ["URL"]
-LIMIT_SECONDS = 5
-CHECK_LIMIT_SECONDS = 1
 LINE = "é" * 120
 OTHER = "é" * 119 + "è"
 
@@ -26,39 +17,6 @@ SHAPES = [
     [(0, last) for last in range(1, 16)],
     [(first, first + size - 1) for size in (2, 4, 8, 16) for first in range(0, 16, size)],
 ]
-
-
-def new_browser():
-    cookies = urllib.request.HTTPCookieProcessor(http.cookiejar.CookieJar())
-    opener = urllib.request.build_opener(urllib.request.ProxyHandler({}), cookies)
-
-    def call(route, **arguments):
-        headers = {"content-type": "application/json", "origin": URL}
-        request = urllib.request.Request(f"{URL}/_calls/{route}", json.dumps(arguments).encode(), headers)
-        started = time.monotonic()
-        reply = opener.open(request, timeout=30).read()
-        seconds = time.monotonic() - started
-        print(f"{route}: {seconds:.3f} s")
-        limit = CHECK_LIMIT_SECONDS if route == "practice/check" else LIMIT_SECONDS
-        assert seconds < limit, f"{route} was too slow"
-        return json.loads(reply or "null")
-
-    return call
-
-
-def wait_for_log(pattern):
-    for _ in range(300):
-        with open("server.log") as log:
-            if found := re.search(pattern, log.read()):
-                return found
-        time.sleep(0.1)
-    raise TimeoutError(f"the server never logged {pattern}")
-
-
-def sign_in_mentor():
-    mentor = new_browser()
-    mentor("account/sign_in", email="admin@example.com", password="a-long-password")
-    return mentor
 
 
 def join_learner():
@@ -99,16 +57,9 @@ def misplace(mentor, learner, id):
     assert len(mentor("results/of_puzzle", id=id)["mistakes"]) == 1
 
 
-settings = {"ADMIN_EMAIL": "admin@example.com", "ADMIN_PASSWORD": "a-long-password", "SMTP": "log"}
-with open("server.log", "w") as log:
-    server = subprocess.Popen([os.environ["PROGRAM"]], env=os.environ | settings, stdout=log, stderr=log)
-try:
-    wait_for_log("listening")
-    mentor, learner = sign_in_mentor(), join_learner()
+with running():
+    mentor, learner = signed_in("admin"), join_learner()
     for blocks in SHAPES:
         print(f"blocks: {blocks}")
         solve(learner, publish_puzzle(mentor, blocks))
         misplace(mentor, learner, publish_puzzle(mentor, blocks, OTHER, range(15)))
-finally:
-    server.terminate()
-    server.wait()
