@@ -85,23 +85,25 @@ pub spec fn can_go_below(line: ProgramLine, above: [ProgramLine]) -> Bool {
   }
 }
 
-// Whether each block is marked once and ends further down, and none partly overlaps another.
+// Whether the blocks that begin at this line each end at a different line further down.
+pub spec fn has_proper_ends(lines: [ProgramLine], at: Int, ends: [Int]) -> Bool {
+  ends.all_distinct(id => id) and every id in ends {
+    any below, line in lines { below > at and line.id == id }
+  }
+}
+
+// Whether that goes for every line, and no block partly overlaps another.
 pub spec fn has_proper_blocks(lines: [ProgramLine]) -> Bool {
-  (every at, line in lines {
-    line.block_ends.all_distinct(id => id) and every id in line.block_ends {
-      any below in at + 1..lines.size { lines[below].id == id }
-    }
-  })
-    and every one: Block {
-      every other: Block {
-        if is_marked(one, lines) and is_marked(other, lines) {
-          one.last < other.first
-            or other.last < one.first
-            or one.is_within(other)
-            or other.is_within(one)
-        }
+  (every at, line in lines { has_proper_ends(lines, at, line.block_ends) }) and every one: Block {
+    every other: Block {
+      if is_marked(one, lines) and is_marked(other, lines) {
+        one.last < other.first
+          or other.last < one.first
+          or one.is_within(other)
+          or other.is_within(one)
       }
     }
+  }
 }
 
 // Fails with a message for the mentor if the lines don't make a puzzle.
@@ -171,7 +173,22 @@ fn blocks_of(lines: [ProgramLine]) -> List<Block> {
 
   var blocks = List<Block>()
   for first, line in lines {
-    for id in line.block_ends {
+    invariant solution.are_nested(blocks, lines.size)
+    invariant every at in 0..first { has_proper_ends(lines, at, lines[at].block_ends) }
+    invariant every block: Block {
+      blocks.has(block) == (block.first < first and is_marked(block, lines))
+    }
+
+    for count, id in line.block_ends {
+      invariant solution.are_nested(blocks, lines.size)
+      invariant has_proper_ends(lines, first, line.block_ends[..count])
+      invariant every block: Block {
+        blocks.has(block)
+          == (is_marked(block, lines)
+            and (block.first < first
+              or (block.first == first and line.block_ends[..count].has(lines[block.last].id))))
+      }
+
       last = lines.find_where(other => other.id == id)
         else fail calls.invalid("The block at line {first + 1} takes in a line that isn't there.")
       block = Block { first, last }

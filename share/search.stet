@@ -5,6 +5,7 @@
 // stand for. There are at most 2^16 such sets, however many orders there are.
 part search_proofs
 
+import ./dead_ends
 import ./solution { Block, Solution }
 
 // A set of steps, with one bit for each position.
@@ -21,10 +22,13 @@ fn with_step(placed: Placed, step: Int) -> Placed {
   placed | (1 << step)
 }
 
+fn has_any_of(block: Block, steps: Placed) -> Bool {
+  any step in block.first..=block.last { is_placed(steps, step) }
+}
+
 // Whether the block has been begun, and not finished.
 fn is_open(block: Block, placed: Placed) -> Bool {
-  (any step in block.first..=block.last { is_placed(placed, step) })
-    and any step in block.first..=block.last { not is_placed(placed, step) }
+  has_any_of(block, placed) and any step in block.first..=block.last { not is_placed(placed, step) }
 }
 
 // Whether none of the block's steps is waiting for one outside it. Beginning it any sooner would be
@@ -114,6 +118,9 @@ pub fn accepts(answer: Solution, program: [Text]) -> Bool {
 
 // Returns the largest block that has `step` and not `other`, or else that step by itself.
 fn part_with(answer: Solution, step: Int, other: Int) -> Block {
+  claim result == Block { first: step, last: step }
+    or (answer.blocks.has(result) and result.has(step) and not result.has(other))
+
   var part = Block { first: step, last: step }
   for block in answer.blocks {
     if part.is_within(block) and not block.has(other) { part = block }
@@ -152,9 +159,7 @@ fn held_up_by(answer: Solution, placed: Placed, needs: Text) -> Placed {
 // Whether the step is outside a block that has been begun, and whose end is held up.
 fn is_shut_out(answer: Solution, placed: Placed, held: Placed, step: Int) -> Bool {
   answer.blocks.any(block => {
-    not block.has(step)
-      and is_open(block, placed)
-      and any inside in block.first..=block.last { is_placed(held, inside) }
+    not block.has(step) and is_open(block, placed) and has_any_of(block, held)
   })
 }
 
@@ -185,14 +190,16 @@ pub fn always_waits_for(answer: Solution, possible: [Placed], line: Text, needs:
   waits
 }
 
-// Returns the first line of the innermost block that's open, and has no such line left.
-fn opening_of_interrupted(answer: Solution, placed: Placed, line: Text) -> Text? {
-  interrupted = answer.blocks.filter(block => {
-    is_open(block, placed) and every at, step in answer.steps {
-      not block.has(at) or step.text != line or is_placed(placed, at)
-    }
-  })
+// Whether the block is open, and has no such line left.
+fn is_interrupted(answer: Solution, block: Block, placed: Placed, line: Text) -> Bool {
+  is_open(block, placed) and every at, step in answer.steps {
+    not block.has(at) or step.text != line or is_placed(placed, at)
+  }
+}
 
+// Returns the first line of the innermost block that's interrupted.
+fn opening_of_interrupted(answer: Solution, placed: Placed, line: Text) -> Text? {
+  interrupted = answer.blocks.filter(block => is_interrupted(answer, block, placed, line))
   innermost = try interrupted.min_by(block => block.last - block.first)
   answer.steps[innermost.first].text
 }
@@ -205,6 +212,21 @@ pub fn always_interrupts(answer: Solution, possible: [Placed], line: Text) -> Te
         (result == opening) == answer.interrupts(above, line, opening)
       }
     }
+  }
+
+  prove every above: List<Text> {
+    every order: List<Int> {
+      every placed in possible {
+        every opening: Text {
+          if answer.is_reading(above, order) and has_same_steps(placed, order[..above.size]) {
+            (opening_of_interrupted(answer, placed, line) == opening)
+              == answer.opens_interrupted(opening, order[..above.size], line)
+          }
+        }
+      }
+    }
+  } by {
+    finds_innermost(answer, order, above.size, placed, line, opening)
   }
 
   found = opening_of_interrupted(answer, try possible.first(), line)

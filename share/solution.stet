@@ -18,7 +18,11 @@ pub fn Block.has(self, step: Int) -> Bool {
   @first <= step <= @last
 }
 
-pub fn Block.is_within(self, outer: Block) -> Bool { outer.first <= @first and @last <= outer.last }
+pub fn Block.is_within(self, outer: Block) -> Bool {
+  claim if @first <= @last { result == (outer.has(@first) and outer.has(@last)) }
+
+  outer.first <= @first and @last <= outer.last
+}
 
 // The steps are in one order that works, so the constraints can't form a circle.
 pub data Solution { steps: List<Step>, decoys: List<Text> = [], blocks: List<Block> = [] }
@@ -141,7 +145,41 @@ pub spec fn Solution.interrupts(self, above: [Text], line: Text, opening: Text) 
 pub proof fn own_order_is_correct(answer: Solution) {
   claim answer.is_solved_by(answer.steps.map(step => step.text))
 
-  prove answer.is_reading(answer.steps.map(step => step.text), range_list(0, answer.steps.size))
+  order = range_list(0, answer.steps.size)
+  prove every at, step in answer.steps {
+    every earlier in step.after { 0 <= earlier < at and order[..at][earlier] == earlier }
+  }
+
+  prove answer.meets_constraints(order)
+  prove answer.is_reading(answer.steps.map(step => step.text), order)
+}
+
+// So the lines above a misplaced one are never a dead end, and no correct program goes on with it.
+pub proof fn beginning_can_be_finished(answer: Solution, lines: [Text]) {
+  claim answer.can_begin_with(lines)
+    == any program: List<Text> { answer.is_solved_by(program) and program.starts_with(lines) }
+
+  prove every order: List<Int> {
+    if answer.is_reading(lines, order) {
+      any program: List<Text> { answer.is_solved_by(program) and program.starts_with(lines) }
+    }
+  } by {
+    whole = order.map(step => answer.steps.get(step)?.text else "")
+    prove answer.is_reading(whole, order)
+    prove answer.is_solved_by(whole) and whole.starts_with(lines)
+  }
+}
+
+// An order with no repeats has every step just when it's of the full length.
+pub proof fn has_every_step(answer: Solution, order: [Int]) {
+  require answer.meets_constraints(order)
+  claim order.size <= answer.steps.size
+  claim (order.size == answer.steps.size) == every step in 0..answer.steps.size { order.has(step) }
+
+  pigeonhole_in_range(order, step => step, 0, answer.steps.size)
+  if every step in 0..answer.steps.size { order.has(step) } {
+    pigeonhole(range_list(0, answer.steps.size), step => step, order)
+  }
 }
 
 // So a correct program has no decoy, and no copy too many.

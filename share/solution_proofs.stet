@@ -7,7 +7,7 @@ proof fn counts_steps(answer: Solution, program: [Text], order: [Int], line: Tex
   claim program.count_of(line) <= answer.copies_needed(line)
 
   texts = answer.steps.map(step => step.text)
-  used = order.filter(step => texts.get(step) == line)
+  used = order[..program.size].filter(step => texts.get(step) == line)
   all = range_list(0, texts.size).filter(step => texts.get(step) == line)
 
   prove every step in used {
@@ -15,7 +15,7 @@ proof fn counts_steps(answer: Solution, program: [Text], order: [Int], line: Tex
   }
 
   pigeonhole(used, step => step, all)
-  prove every size in 0..=order.size {
+  prove every size in 0..=program.size {
     order[..size].count(step => texts.get(step) == line) == program[..size].count_of(line)
   }
 
