@@ -254,3 +254,22 @@ test "a block isn't put around other lines when a second mentor has changed them
     expect tab.value("Line 1") == "repeat 3 times:" and shown_blocks(tab) == ["Block 1–3"]
   })
 }
+
+test "the editor and the answer cope with the deepest blocks, even on a phone" {
+  set_time_limit(2m)
+  play(() => {
+    ends = List.filled_by(15, it => it + 1)
+    lines = List.filled_by(16, id => {
+      ProgramLine { id, text: "hop", block_ends: if id == 0 { copy ends } else { [] } }
+    })
+
+    tab = signed_in("admin")
+      .open_tab("/puzzles/{published(PuzzleForm { ..tea_form(), lines })}/edit")
+    tab.resize(390, 800)
+    expect tab.is_visible("1 order is accepted") and shown_blocks(tab).size == 15
+    expect not tab.overflows_horizontally(css("html"))
+    tab.click("Cancel")
+    tab.click("Answer")
+    expect bracket_counts(tab, 3) == [15, 15, 14] and not tab.overflows_horizontally(css("html"))
+  })
+}
