@@ -106,7 +106,8 @@ fn shuffled_stacks(lines: [Text], removed: [Text], seed: Str) -> List<Stack> {
   stacks
 }
 
-// Whether two answers can differ only in their order, their constraints and which lines are decoys.
+// Whether two answers can differ only in their order, their constraints, their blocks and which
+// lines are decoys.
 pub spec fn have_same_lines(one: Solution, other: Solution) -> Bool {
   one.steps.size == other.steps.size
     and is_permutation(
