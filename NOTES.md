@@ -1,12 +1,12 @@
 # Notes
 
 ## Open questions
-- **Has a line "moved away" if it only goes to the top or the bottom of its own block?** We say no, since it's still next to the block's other lines. So reordering a block's lines never drops the block, but a line that's dragged to just below "end repeat" is still in that loop's block, as the bracket shows. The alternative is for it to leave, and then swapping the lines of a two-line block would unmark it.
+- **Does asking for the clue count as help?** The ticket doesn't say. We say yes, since she asks for it when she's stuck, and a puzzle finished with help never counts as unaided. So she's warned first, as she is before a decoy is removed, her result is "Solved with help", and mentors see that she asked. The alternative is for it to be free, like the pointer, and then "unaided" would include a learner whose clue gave the order away.
 
 ## Rules that must always hold
 Who may see and do what:
 - A **visitor** can only join, sign in or reset a password.
-- A **learner** sees the published puzzles, with their lines shuffled, and her own tries. She can check a program, and ask to have a decoy removed.
+- A **learner** sees the published puzzles, with their lines shuffled, and her own tries. She can check a program, and ask for help, which is to have a decoy removed or to be shown the clue.
 - A **mentor** writes, edits, publishes, hides and deletes any of the club's puzzles, and sees every learner's tries. Mentors can invite learners and disable them.
 - An **admin** is a mentor who also gives out roles.
 
@@ -16,11 +16,13 @@ The rules:
 3. After a wrong try, the learner is pointed to one line, and it really is misplaced or missing. A pointer never passes over a dead end: the lines above a misplaced line can always be finished into a correct program.
 4. Help never removes a needed line, so a puzzle can always still be solved.
 5. A puzzle finished with help never counts as unaided. Help can't be given back, and a result is final.
-6. A learner can't see the constraints, the blocks, or which lines are decoys, beyond what her own pointers and help tell her.
+6. A learner can't see the constraints, the blocks, or which lines are decoys, beyond what her own pointers, her help and a solved puzzle's clue tell her.
 7. A learner can't see or change anyone else's tries.
-8. Only mentors can change puzzles.
+8. Only mentors can change puzzles, or write, change or take away a clue.
 9. Once someone has tried a puzzle, its lines, constraints, blocks and decoys stay as they are, and it can't be deleted.
 10. A try is saved with the mistake that it really has, and is never rewritten or miscounted.
+11. A clue never changes which programs are accepted, or which line a wrong try is pointed to.
+12. A learner doesn't see a clue until she has asked for it after a wrong try, or has solved the puzzle.
 
 ## Other rules
 - A puzzle has 2 to 16 needed lines and up to 8 decoys. A line has up to 120 characters.
@@ -29,7 +31,7 @@ The rules:
 - A mentor writes the lines in one order that works, so a line can only be made to come after lines above it. Constraints can't form a circle.
 - A block is two or more lines that are next to each other in the mentor's order. One may lie inside another, to any depth. Blocks that partly overlap, a block of one line and the same block twice are refused, with a reason.
 - Inside a block, and between blocks, only the constraints decide the order.
-- In the editor, a line that's moved between two lines of a block joins it, and one that's moved away or removed leaves it. A new line is in no block. A block goes if it's left with one line, or with the same lines as another. "Allow only this order" leaves the blocks as they are.
+- In the editor, a line that's moved between two lines of a block joins it, and one that's moved away or removed leaves it. One that only goes to the top or the bottom of its own block stays in it. A new line is in no block. A block goes if it's left with one line, or with the same lines as another. "Allow only this order" leaves the blocks as they are.
 - A copy keeps the blocks. A puzzle that was saved before blocks existed has none.
 - A line that ends in a colon indents those below it, until one that begins with "end", "otherwise" or "else". That's only for show, and isn't judged.
 - A learner is told how many lines the program needs. Each learner gets her own shuffle, which takes no account of the answer.
@@ -37,13 +39,20 @@ The rules:
 - The pointer isn't help, and "unaided" has no limit on tries, though enough pointers give the whole answer away.
 - The pointer doesn't say where a missing line goes, nor whether a misplaced line is a decoy, is too early or interrupts a block. A needed line is never called misplaced while another is missing, though, so in a program that's too short, a misplaced line is always a decoy or a spare copy.
 - Each wrong try lets a learner have one decoy removed, and these don't add up. A decoy that she used in that try goes first.
+- A puzzle may have one clue, of up to 300 characters, which mentors see with its answer. A blank one is no clue, and a longer one is refused, with a reason. A copy keeps it. The samples, and puzzles that were saved before clues existed, have none.
+- After a wrong try at a puzzle with a clue, a learner is offered "Show the clue". The server refuses before her first try, and for a puzzle that has none or is hidden. Until that try, she can't tell whether it has one.
+- Once she has asked, the clue stays near her program, on any device, in the mentor's latest wording. That goes for a new one too, if it was taken away.
+- Asking for the clue isn't a try, and asking twice is the same as asking once. It leaves her program, her pointer and her pile as they are, and she can still have a decoy removed for the same wrong try.
+- Asking for the clue is help, even if the clue is later taken away. She's asked to confirm her first help at a puzzle, of either kind, and no later one.
+- Once she has solved a puzzle, its clue is shown with her finished program and while she practices, which isn't help. A mentor who is trying a puzzle can show its clue at any time.
+- Under "Help used", mentors read how many decoys a learner had removed, and whether she asked for the clue. Her tries show which one she asked after.
 - A removed line is marked "One copy removed" while her pile still has an identical one, whether or not that one is needed.
 - Checking the same program twice in a row counts as one try.
 - Every try is counted, but only a learner's first 99 at a puzzle and her latest are kept. Mentors are told how many weren't, and still see all her help.
 - A mentor's tries, and a learner's once she has solved the puzzle, are practice. They're judged, but not saved.
 - Anyone who can reach the site and has an email address may join, as a learner. Help that she took in another account doesn't count against her.
 - A sign-in lasts 30 days, whether or not it's used.
-- A tried puzzle's title and task can still be changed. To correct its lines, a mentor makes a copy. That's a new puzzle, so help with the original doesn't count against it.
+- A tried puzzle's title and task can still be changed, and its clue added, reworded or taken away. To correct its lines, a mentor makes a copy. That's a new puzzle, so help with the original doesn't count against it.
 - A former mentor counts like any learner, though she has seen the answers.
 - On a phone, the pile is in two columns, to bring the program closer. A picked line keeps its place there, so picking a line or putting one back never moves another in the pile.
 - A new puzzle is hidden until a mentor publishes it. Published puzzles are numbered from the oldest, and can be done in any order.
