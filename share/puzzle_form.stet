@@ -10,6 +10,9 @@ pub type Title = Text
 pub type Task = Text
   where not it.is_blank() and it.char_count() <= 600, "Describe the task in up to 600 characters."
 
+// A blank one stands for no clue.
+pub type Clue = Text where it.char_count() <= 300, "Keep the clue to 300 characters or fewer."
+
 pub type LineText = Text
   where not it.is_blank() and it.char_count() <= 120, "Write a line of up to 120 characters."
 
@@ -22,10 +25,16 @@ pub type LineText = Text
 pub data ProgramLine { id: Int, text: LineText, after: List<Int> = [], block_ends: List<Int> = [] }
 pub data DecoyLine { id: Int, text: LineText }
 
-pub data PuzzleForm { title: Title, task: Task, lines: List<ProgramLine>, decoys: List<DecoyLine> }
+pub data PuzzleForm {
+  title: Title,
+  task: Task,
+  lines: List<ProgramLine>,
+  decoys: List<DecoyLine>,
+  clue: Clue = "",
+}
 
-pub fn PuzzleForm.of(title: Title, task: Task, answer: Solution) -> PuzzleForm {
-  claim result.title == title and result.task == task
+pub fn PuzzleForm.of(title: Title, task: Task, answer: Solution, clue: Clue? = none) -> PuzzleForm {
+  claim result.title == title and result.task == task and result.clue == (clue else "")
   claim result.lines.size == answer.steps.size and every at, line in result.lines {
     line.id == at and line.text == answer.steps[at].text and line.after == answer.steps[at].after
   }
@@ -34,7 +43,7 @@ pub fn PuzzleForm.of(title: Title, task: Task, answer: Solution) -> PuzzleForm {
   claim result.decoys.size == answer.decoys.size
     and every at, decoy in result.decoys { decoy.text == answer.decoys[at] }
 
-  var form = PuzzleForm { title, task, lines: [], decoys: [] }
+  var form = PuzzleForm { title, task, lines: [], decoys: [], clue: clue else "" }
   for id, step in answer.steps {
     block_ends = answer.blocks.filter(block => block.first == id).map(block => block.last)
     form.lines.push(ProgramLine { id, text: step.text, after: step.after, block_ends })
@@ -42,6 +51,13 @@ pub fn PuzzleForm.of(title: Title, task: Task, answer: Solution) -> PuzzleForm {
 
   for id, text in answer.decoys { form.decoys.push(DecoyLine { id, text }) }
   form
+}
+
+pub fn PuzzleForm.written_clue(self) -> Clue? {
+  claim (result is none) == @clue.is_blank()
+  claim result is none or result == @clue
+
+  if @clue.is_blank() { none } else { @clue }
 }
 
 // Whether the answer has the mentor's lines and decoys, and just the constraints and blocks that

@@ -5,6 +5,7 @@ import calls
 import server/backend { Staff, User }
 import server/members
 import server/private_rows
+import ../share/puzzle_form { Clue }
 import ../share/solution { Solution }
 import ./feedback { Mistake }
 import ./pile { Pile }
@@ -47,6 +48,8 @@ pub fn puzzle_with_answer(db: State, _mentor: Staff, id: Str) -> (Puzzle, Soluti
   (puzzle, read_answer(db, id))
 }
 
+pub fn clue_of(db: State, _mentor: Staff, puzzle_id: Str) -> Clue? { read_clue(db, puzzle_id) }
+
 // By learner id.
 pub fn everyones_work(db: State, _mentor: Staff, puzzle_id: Str) -> Map<Text, Progress> {
   claim every learner_id: Text {
@@ -75,6 +78,13 @@ fn read_answer(db: State, puzzle_id: Str) -> Solution {
 
   stored = db.answers.get(puzzle_id) else panic("every puzzle has an answer")
   stored.read(private_rows.read_as(state.mentors)) else panic("answers belong to the mentors")
+}
+
+fn read_clue(db: State, puzzle_id: Str) -> Clue? {
+  claim identical(result, db.saved_clue(puzzle_id))
+
+  stored = try db.clues.get(puzzle_id)
+  stored.read(private_rows.read_as(state.mentors)) else panic("clues belong to the mentors")
 }
 
 // ## Learners

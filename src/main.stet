@@ -18,9 +18,10 @@ import ./routes
 import ./secrecy
 import ./state { database }
 
-// Only these can look inside a saved answer, or a learner's work.
+// Only these can look inside a saved answer, a clue or a learner's work.
 claim never uses private_rows.read_as except [
   access.puzzle_with_answer,
+  access.clue_of,
   access.everyones_work,
   access.puzzle_to_solve,
   access.own_work,

@@ -13,7 +13,7 @@ fn full_puzzle(db: State, mentor: Staff, id: Str) -> FullPuzzle {
   (puzzle, answer) = access.puzzle_with_answer(db, mentor, id)
   FullPuzzle {
     id,
-    form: PuzzleForm.of(puzzle.title, puzzle.task, answer),
+    form: PuzzleForm.of(puzzle.title, puzzle.task, answer, clue: access.clue_of(db, mentor, id)),
     is_published: puzzle.is_published,
     has_been_tried: db.has_been_tried(id),
   }
@@ -25,6 +25,7 @@ export query get(mentor: Staff, db: State, id: Text) -> FullPuzzle { full_puzzle
 export mutation add(_: Staff, edit db: State, edit tx: Tx, form: PuzzleForm) -> Text {
   claim succeeds == is_well_formed(form.lines, form.decoys)
   claim if succeeds { db.puzzles.row(result)?.is_published == false }
+  claim if succeeds { db.saved_clue(result) == form.written_clue() }
   claim if succeeds {
     db.saved_answer(result) is some(saved) and is_as_marked(saved, form.lines, form.decoys)
   }
@@ -32,6 +33,7 @@ export mutation add(_: Staff, edit db: State, edit tx: Tx, form: PuzzleForm) -> 
   id = tx.new_id()
   answer = solution_of(form.lines, form.decoys)
   db.add_puzzle(id, Puzzle { title: form.title, task: form.task }, answer)
+  db.set_clue(id, form.written_clue())
   id
 }
 
@@ -52,8 +54,9 @@ export mutation update(
   claim if succeeds {
     db.saved_answer(id) is some(now) and any shown: PuzzleForm {
       change.over(shown) returns typed
+        and db.saved_clue(id) == typed.written_clue()
         and if (old db).has_been_tried(id) {
-          typed == PuzzleForm.of(typed.title, typed.task, now)
+          typed == PuzzleForm.of(typed.title, typed.task, now, clue: typed.clue)
             or is_as_marked(now, typed.lines, typed.decoys)
         } else {
           is_as_marked(now, typed.lines, typed.decoys)
@@ -63,23 +66,31 @@ export mutation update(
 
   claim db.puzzles.row(id)?.is_published == (old db).puzzles.row(id)?.is_published
 
-  // A puzzle that has been tried can always be reworded, whatever its saved lines are.
+  // A puzzle that has been tried can always be reworded, clue and all, whatever its saved lines
+  // are.
   claim if (old db).has_been_tried(id)
       and (old db).puzzles.row(id) is some(was)
       and (old db).saved_answer(id) is some(kept)
-      and change.over(PuzzleForm.of(was.title, was.task, kept)) returns typed
-      and typed == PuzzleForm.of(typed.title, typed.task, kept) {
-    succeeds and db.puzzles.row(id) == Puzzle { ..was, title: typed.title, task: typed.task }
+      and change.over(
+        PuzzleForm.of(was.title, was.task, kept, clue: (old db).saved_clue(id))
+      ) returns typed
+      and typed == PuzzleForm.of(typed.title, typed.task, kept, clue: typed.clue) {
+    succeeds
+      and db.puzzles.row(id) == Puzzle { ..was, title: typed.title, task: typed.task }
+      and db.saved_clue(id) == typed.written_clue()
   }
 
   (saved, saved_answer) = access.puzzle_with_answer(db, mentor, id)
-  form = change.over(PuzzleForm.of(saved.title, saved.task, saved_answer))
-  PuzzleForm { title, task, lines, decoys } = form
+  saved_clue = access.clue_of(db, mentor, id)
+  form = change.over(PuzzleForm.of(saved.title, saved.task, saved_answer, clue: saved_clue))
+  PuzzleForm { title, task, lines, decoys, .. } = form
+  clue = form.written_clue()
 
   // Lines that have been tried aren't tidied again, since that might change them.
-  if db.has_been_tried(id) and form == PuzzleForm.of(title, task, saved_answer) {
+  if db.has_been_tried(id) and form == PuzzleForm.of(title, task, saved_answer, clue: form.clue) {
     db.puzzles.put(id, Puzzle { ..saved, title, task })
-    return form
+    db.set_clue(id, clue)
+    return PuzzleForm.of(title, task, saved_answer, clue: clue)
   }
 
   answer = solution_of(lines, decoys)
@@ -93,18 +104,21 @@ export mutation update(
   prove if db.has_been_tried(id) { identical(db.saved_answer(id), some(answer)) }
 
   db.put_puzzle(id, Puzzle { ..saved, title, task }, answer)
-  PuzzleForm.of(title, task, answer)
+  db.set_clue(id, clue)
+  PuzzleForm.of(title, task, answer, clue: clue)
 }
 
 // Makes a hidden copy that nobody has tried, and returns its id.
 export mutation duplicate(mentor: Staff, edit db: State, edit tx: Tx, id: Text) -> Text {
   claim if succeeds { db.saved_answer(result) == (old db).saved_answer(id) }
+  claim if succeeds { db.saved_clue(result) == (old db).saved_clue(id) }
   claim if succeeds { db.puzzles.row(result)?.is_published == false }
 
   (original, answer) = access.puzzle_with_answer(db, mentor, id)
   title = Title.of("{original.title} (copy)") else original.title
   copy_id = tx.new_id()
   db.add_puzzle(copy_id, Puzzle { title, task: original.task }, answer)
+  db.set_clue(copy_id, access.clue_of(db, mentor, id))
   copy_id
 }
 
@@ -122,4 +136,5 @@ export mutation delete(mentor: Staff, edit db: State, seen: Seen<FullPuzzle>) {
   seen.check_unchanged(full_puzzle(db, mentor, id))
   db.puzzles.remove(id)
   db.answers.remove(id)
+  db.clues.remove(id)
 }

@@ -6,7 +6,7 @@ import server/members
 import server/private_rows { Private }
 import server/saved_state
 import server/store
-import ../share/puzzle_form { Task, Title }
+import ../share/puzzle_form { Clue, Task, Title }
 import ../share/search
 import ../share/solution { Solution }
 import ./feedback
@@ -27,11 +27,14 @@ pub type State {
   pub puzzles: store.Table<Text, Puzzle> = store.Table(),             // by id
   pub answers: store.Table<Text, Private<Solution>> = store.Table(),  // by puzzle id
 
+  // By puzzle id, for those that have one. It's not in the answer, which is fixed once it's tried.
+  pub clues: store.Table<Text, Private<Clue>> = store.Table(),
+
   // By puzzle id and then learner id. Each row belongs to its learner.
   pub work: store.Table<(Text, Text), Private<Progress>> = store.Table(),
 }
 
-// An answer belongs to the mentors together, and not to one account.
+// An answer or a clue belongs to the mentors together, and not to one account.
 pub const mentors = "mentors"
 
 pub fn State.add_puzzle(edit self, id: Str, take puzzle: Puzzle, take answer: Solution) {
@@ -42,6 +45,10 @@ pub fn State.add_puzzle(edit self, id: Str, take puzzle: Puzzle, take answer: So
 pub fn State.put_puzzle(edit self, id: Str, take puzzle: Puzzle, take answer: Solution) {
   @puzzles.put(id, puzzle)
   @answers.put(id, Private(mentors, answer))
+}
+
+pub fn State.set_clue(edit self, id: Str, clue: Clue?) {
+  if clue is some(text) { @clues.put(id, Private(mentors, text)) } else { @clues.remove(id) }
 }
 
 pub fn State.has_been_tried(self, puzzle_id: Str) -> Bool { @work.count_under(puzzle_id) > 0 }

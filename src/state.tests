@@ -12,6 +12,7 @@ const tea = Puzzle { title: "Tea", task: "Make tea." }
 fn broken_by(user_id: Str, anns_work: Progress? = none, make_edit: fn(edit State)) -> Text? {
   var before = State {}
   before.put_puzzle("tea", tea, solution.tea)
+  before.set_clue("tea", "Water first.")
   if anns_work is some(work) { put_work(edit before, "ann", work) }
   role = if user_id == "mo" { Role.mentor } else { Role.learner }
   var after = copy before, tx = saved_state.fake_tx(user_id, Moment.epoch(), role.rank())
@@ -45,6 +46,12 @@ test "only a mentor can change a puzzle" {
   no_decoys = Solution { ..solution.tea, decoys: [] }
   expect broken_by("mo", db => db.put_puzzle("tea", tea, no_decoys)) is none
   expect broken_by("ann", db => db.put_puzzle("tea", tea, no_decoys)) == rule
+}
+
+test "only a mentor can change a clue" {
+  clue: Clue? = each(none, some("Look again."))
+  expect broken_by("mo", db => db.set_clue("tea", clue)) is none
+  expect broken_by("ann", db => db.set_clue("tea", clue)) == "only a mentor can change a clue"
 }
 
 test "a puzzle and its answer are saved together" {

@@ -8,7 +8,7 @@ pub State is saved_state.Stored {
   staff_role = Role.mentor.rank()  // The lowest rank for an export that takes `Staff`.
 
   fn rules(before: State, after: State, edit tx: saved_state.Tx) {
-    State { names, puzzles, answers, work } = after
+    State { names, puzzles, answers, clues, work } = after
     is_mentor = tx.role >= Role.mentor.rank()
 
     only_own_name = names.all_changes(before.names, (member_id, _, _) => member_id == tx.user_id)
@@ -20,6 +20,10 @@ pub State is saved_state.Stored {
       and answers.all_changes(before.answers, (_, _, _) => false)
     kept_puzzles = tx.keeps_rule("only a mentor can change a puzzle", same_puzzles or is_mentor)
     proved require kept_puzzles
+
+    same_clues = clues.all_changes(before.clues, (_, _, _) => false)
+    kept_clues = tx.keeps_rule("only a mentor can change a clue", same_clues or is_mentor)
+    proved require kept_clues
 
     only_untried = answers.all_changes(before.answers, (id, old_row, _) => {
       old_row is none or not after.has_been_tried(id)
@@ -99,6 +103,8 @@ pub State is saved_state.Stored {
 // ## What's true of all the saved rows
 
 pub spec fn State.saved_answer(self, id: Text) -> Solution? { opened(@answers.row(id)) }
+
+pub spec fn State.saved_clue(self, id: Text) -> Clue? { opened(@clues.row(id)) }
 
 pub spec fn State.saved_work(self, id: Text, learner_id: Text) -> Progress? {
   opened(@work.row((id, learner_id)))

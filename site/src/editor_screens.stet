@@ -101,6 +101,19 @@ view PuzzleFields(edit draft: Draft<PuzzleForm>, is_locked: Bool) {
           <textarea value={edit @draft.task} required></textarea>
         </label>
       </div>
+      <div>
+        <label>
+          "Clue"
+          <textarea
+            value={edit @draft.clue}
+            aria-label="Clue"
+            aria-describedby="clue-hint"
+          ></textarea>
+          <small id="clue-hint">
+            "Optional, and up to 300 characters. A learner can ask for it after a wrong try, which counts as help."
+          </small>
+        </label>
+      </div>
       if is_locked {
         <p class="alert">
           "A learner has tried this puzzle, so its lines can't change. To correct them, make a copy and hide this one."

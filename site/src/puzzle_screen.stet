@@ -117,11 +117,17 @@ view AnswerPanel(puzzle: PuzzleForm) {
       </ol>
       <h2>"Decoys"</h2>
       if puzzle.decoys.is_empty() {
-        <p class="muted">"There are none, so learners can't ask for help."</p>
+        <p class="muted">"There are none, so learners can't ask to have one removed."</p>
       }
       <ul class="list decoys">
         for decoy in puzzle.decoys key decoy.id { <li class="line">{decoy.text}</li> }
       </ul>
+      <h2>"Clue"</h2>
+      if puzzle.written_clue() is some(clue) {
+        <p class="task clue">{clue}</p>
+      } else {
+        <p class="muted">"There's none."</p>
+      }
     </div>
     <AcceptedOrders lines={copy puzzle.lines}/>
   </div>
