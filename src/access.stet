@@ -118,6 +118,24 @@ pub fn puzzle_to_solve(db: State, user: User, id: Str) -> (Puzzle, SealedAnswer)
   (puzzle, SealedAnswer { answer: read_answer(db, id), seed: "{id} {user.id}" })
 }
 
+// Before her first try, a learner isn't even told whether there's a clue.
+pub type ClueOffer = after_first_try | no_clue | ready | shown(clue: Text)
+
+pub fn clue_offer(db: State, user: User, id: Str) -> ClueOffer {
+  spec hers = db.saved_work(id, user.id)
+  claim if succeeds and result is :shown(_) and not is_mentor(user) {
+    db.puzzles.row(id)?.is_published == true
+      and hers is some(it)
+      and (it.clue_after_try is not none or it.latest.mistake is none)
+  }
+
+  _ = puzzle_to_solve(db, user, id)
+  if is_mentor(user) { return :shown(read_clue(db, id) else return :no_clue) }
+  work = own_work(db, user, id) else return :after_first_try
+  clue = read_clue(db, id) else return :no_clue
+  if work.is_solved() or work.clue_after_try is not none { :shown(clue) } else { :ready }
+}
+
 // For a try or a request for help, which count toward the learner's result.
 pub fn puzzle_in_progress(db: State, user: User, id: Str) -> (SealedAnswer, Progress?) {
   (_, answer) = puzzle_to_solve(db, user, id)

@@ -2,7 +2,7 @@ import calls { Edit }
 import server/access_test { Customer }
 import server/scenarios { anonymous, TestClient }
 import server/two_worlds
-import ../share/puzzle_form { PuzzleForm, tea_form }
+import ../share/puzzle_form { Clue, PuzzleForm, tea_form }
 import ../share/solution { lines_at, Solution, Step, two_loops }
 import ./account { joined, signed_in }
 import ./main { play }
@@ -40,9 +40,11 @@ test "only staff can tell what a member's email address is" with scenarios {
 test "a learner can't tell that a hidden puzzle exists" with scenarios {
   set_time_limit(5m)
   two_worlds.run(play, worlds => {
-    (_, admin, ann) = (published(), signed_in("admin"), joined("ann"))
+    (id, admin, ann) = (published(with_clue("Water first.")), signed_in("admin"), joined("ann"))
+    check_each(ann, id, [salted])
+    ann.send(Server.practice.show_clue(id))
     _ = worlds.secretly(owner: admin, outsiders: [ann, anonymous()], () => {
-      admin.post_call(Server.puzzles.add(tea_form()))
+      admin.post_call(Server.puzzles.add(with_clue("Pour last.")))
     })
   })
 }
@@ -58,8 +60,8 @@ fn compare(
   except: [Str],
   scene: concurrent fn(TestClient, Str),
 ) {
-  one = PuzzleForm.of(tea_form().title, tea_form().task, answer)
-  other = PuzzleForm.of(tea_form().title, tea_form().task, other_answer)
+  one = PuzzleForm.of(tea_form().title, tea_form().task, answer, clue: "Water first.")
+  other = PuzzleForm.of(tea_form().title, tea_form().task, other_answer, clue: "Water first.")
   two_worlds.run(play, worlds => {
     (id, admin, ann) = (published(), signed_in("admin"), joined("ann"))
     _ = worlds.secretly_either(
@@ -69,6 +71,7 @@ fn compare(
       () => admin.post_call(Server.puzzles.update(id, Edit.of(tea_form(), other))),
     )
     scene(ann, id)
+    ann.send(Server.practice.show_clue(id))
   }, except: except)
 }
 
@@ -143,13 +146,54 @@ test "a learner can't tell that there are blocks until a check's outcome differs
 test "a learner can't tell what another has tried, or whether she had help" with scenarios {
   set_time_limit(5m)
   two_worlds.run(play, worlds => {
-    (id, ann, bo) = (published(), joined("ann"), joined("bo"))
+    (id, ann, bo) = (published(with_clue("Water first.")), joined("ann"), joined("bo"))
     check_each(bo, id, [salted])
     _ = worlds.secretly(owner: ann, outsiders: [bo, anonymous()], () => {
       check_each(ann, id, [salted])
       ask_for_help(ann, id)
+      ann.send(Server.practice.show_clue(id))
       ann.post_call(Server.practice.check(id, correct))
     })
+  })
+}
+
+// ## The clue
+
+fn with_clue(clue: Clue) -> PuzzleForm { PuzzleForm { ..tea_form(), clue } }
+
+// Ann plays `scene` on two puzzles that differ only in their clues.
+fn compare_clues(
+  clue: Clue,
+  other_clue: Clue,
+  except: [Str],
+  scene: concurrent fn(TestClient, Str),
+) {
+  two_worlds.run(play, worlds => {
+    (id, admin, ann) = (published(), signed_in("admin"), joined("ann"))
+    _ = worlds.secretly_either(
+      owner: admin,
+      outsiders: [copy ann, anonymous()],
+      () => admin.post_call(Server.puzzles.update(id, Edit.of(tea_form(), with_clue(clue)))),
+      () => admin.post_call(Server.puzzles.update(id, Edit.of(tea_form(), with_clue(other_clue)))),
+    )
+    scene(ann, id)
+  }, except: except)
+}
+
+test "a learner can't tell whether there's a clue before her first try" with scenarios {
+  set_time_limit(5m)
+  compare_clues("Water first.", "", ["POST /_calls/practice/check"], (ann, id) => {
+    expect ann.send(Server.practice.show_clue(id)) fails _
+  })
+}
+
+test "a learner who is stuck can't tell what the clue says until she asks" with scenarios {
+  set_time_limit(5m)
+  asking_or_solving: [Str] = ["POST /_calls/practice/show_clue", "POST /_calls/practice/check"]
+  compare_clues("Water first.", "Pour last.", asking_or_solving, (ann, id) => {
+    check_each(ann, id, [salted])
+    ask_for_help(ann, id)
+    check_each(ann, id, [correct.reversed()])
   })
 }
 
@@ -161,7 +205,7 @@ const only_for_admins = """
 
 fn with_two_puzzles(scene: fn()) {
   play(() => {
-    _ = (published(), published())
+    _ = (published(), published(with_clue("Water first.")))
     scene()
   })
 }

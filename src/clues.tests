@@ -1,12 +1,15 @@
 // A club uses clues, through the server and the page.
 import calls { Edit, Seen }
+import tasks
 import test_tabs { css }
-import server/scenarios { anonymous }
+import server/scenarios { anonymous, TestClient }
 import ../share/puzzle_form { Clue, PuzzleForm }
 import ../share/solution { Solution, Step }
+import ./access { ClueOffer }
 import ./account { joined, signed_in }
 import ./main { play }
-import ./practice { check_each }
+import ./practice { ask_for_help, Board, check_each }
+import ./progress { Standing }
 import ./puzzles { published }
 import ./results
 
@@ -15,6 +18,7 @@ with scenarios, test_tabs
 const first_clue: Clue = "What has to be in the kettle first?"
 const second_clue: Clue = "An empty kettle can't boil."
 const boiled_early: List<Text> = ["boil the water", "fill the kettle", "pour the water"]
+const in_order: List<Text> = ["fill the kettle", "boil the water", "pour the water"]
 
 fn kettle_form(clue: Clue = first_clue) -> PuzzleForm {
   steps = [
@@ -33,6 +37,17 @@ fn change_clue(id: Str, clue: Clue) {
   shown = saved_form(id)
   change = Edit.of(shown, PuzzleForm { ..shown, clue })
   expect signed_in("admin").send(Server.puzzles.update(id, change)) == saved_form(id)
+}
+
+fn board_of(learner: TestClient, id: Str) -> Board { learner.send(Server.practice.board(id)) }
+
+fn ask_for_clue(learner: TestClient, id: Str) { learner.send(Server.practice.show_clue(id)) }
+
+// A new learner, who has had one wrong try.
+fn stuck(name: Str, id: Str) -> TestClient {
+  learner = joined(name)
+  check_each(learner, id, [boiled_early])
+  learner
 }
 
 // ## Writing it
@@ -116,5 +131,122 @@ test "a copy has a clue of its own" {
     copy_id = signed_in("admin").send(Server.puzzles.duplicate(id))
     change_clue(id, "")
     expect saved_form(copy_id).clue == first_clue
+  })
+}
+
+// ## Asking for it
+
+test "asking, once or twice, changes nothing on her board but the clue" {
+  play(() => {
+    id = published(kettle_form())
+    ann = stuck("ann", id)
+    before = board_of(ann, id)
+    expect before.clue is :ready and before.help is :ready
+    for _ in 0..2 {
+      ask_for_clue(ann, id)
+      expect board_of(ann, id)
+        == Board { ..before, clue: :shown(first_clue), has_asked_for_clue: true }
+    }
+  })
+}
+
+test "the clue is refused before a try, while the puzzle is hidden, and if there's none" {
+  play(() => {
+    (id, plain_id, admin) =
+      (published(kettle_form()), published(kettle_form(clue: "")), signed_in("admin"))
+    bo = joined("bo")
+    for untried in [id, plain_id] {
+      expect ask_for_clue(bo, untried) fails e and e.message.starts_with("Have a try first.")
+      check_each(bo, untried, [boiled_early])
+    }
+
+    expect ask_for_clue(bo, plain_id) fails e and e.message == "This puzzle has no clue."
+    expect board_of(bo, plain_id).clue is :no_clue
+    expect ask_for_clue(anonymous(), id) fails e and e.kind is :signed_out
+
+    admin.send(Server.puzzles.set_published(id, false))
+    expect ask_for_clue(bo, id) fails e and e.kind is :not_found
+    admin.send(Server.puzzles.set_published(id, true))
+    expect board_of(bo, id).clue is :ready
+
+    // A request that was refused isn't help.
+    for tried in [id, plain_id] {
+      check_each(bo, tried, [in_order])
+      expect board_of(bo, tried).standing is :unaided
+    }
+  })
+}
+
+test "a puzzle that's finished after asking isn't unaided, even if the clue has gone" {
+  play(() => {
+    id = published(kettle_form())
+    ann = stuck("ann", id)
+    ask_for_clue(ann, id)
+    if each(false, true) { change_clue(id, "") }
+    check_each(ann, id, [in_order])
+    expect board_of(ann, id).standing is :helped
+    tally = signed_in("admin").send(Server.results.of_puzzle(id)).tally
+    expect tally.unaided == 0 and tally.helped == 1
+  })
+}
+
+test "asking once she has solved it, or as a mentor, isn't help" {
+  play(() => {
+    (id, admin) = (published(kettle_form()), signed_in("admin"))
+    ann = stuck("ann", id)
+    check_each(ann, id, [in_order])
+    for caller in [ann, admin] {
+      ask_for_clue(caller, id)
+      expect board_of(caller, id).clue == ClueOffer.shown(first_clue)
+    }
+
+    expect board_of(ann, id).standing is :unaided and board_of(admin, id).standing is :untried
+  })
+}
+
+test "asking while she solves it and a mentor takes the clue away gives a true result" {
+  play(() => {
+    (id, admin) = (published(kettle_form()), signed_in("admin"))
+    ann = stuck("ann", id)
+    taking_away = Edit.of(kettle_form(), kettle_form(clue: ""))
+    simulate(only: [], () => {
+      is_done = tasks.map_index(4, i => match i {
+        0 => ann.post_call(Server.practice.check(id, in_order)).status() == 200
+        1 => admin.post_call(Server.puzzles.update(id, taking_away)).status() == 200
+        2 => ann.post_call(Server.practice.remove_decoy(id)).status() == 200
+        else => ann.post_call(Server.practice.show_clue(id)).status() == 200
+      })
+
+      board = board_of(ann, id)
+      expect is_done[0] and is_done[1] and board.tries == 2 and board.clue is :no_clue
+      expect board.removed.size == Int(is_done[2]) and (is_done[3] or not board.has_asked_for_clue)
+      has_had_help = is_done[2] or board.has_asked_for_clue
+      expect board.standing == if has_had_help { Standing.helped } else { :unaided }
+    })
+  })
+}
+
+test "a program gets the same verdict with no clue, with one, and once it's shown" {
+  play(() => {
+    (plain_id, id) = (published(kettle_form(clue: "")), published(kettle_form()))
+    lines = in_order + ["freeze the water"]
+    (ann, bo) = (stuck("ann", id), joined("bo"))
+    ask_for_clue(ann, id)
+    var programs = List<List<Text>>()
+    for first in lines {
+      for second in lines {
+        programs.push([first, second])
+        for third in lines { programs.push([first, second, third]) }
+      }
+    }
+
+    programs.retain(it => Set.of(it).size == it.size and it != in_order)
+    for program in programs + [in_order] {
+      check_each(bo, plain_id, [program])
+      for learner in [ann, bo] {
+        check_each(learner, id, [program])
+        expect board_of(learner, id).latest == board_of(bo, plain_id).latest
+      }
+    }
   })
 }

@@ -24,6 +24,7 @@ claim never uses private_rows.read_as except [
   access.clue_of,
   access.everyones_work,
   access.puzzle_to_solve,
+  access.clue_offer,
   access.own_work,
   state.State.rules,
   state.State.invariants,

@@ -3,7 +3,7 @@
 import calls
 import server/backend { Tx, User }
 import server/private_rows { Private }
-import ./access
+import ./access { ClueOffer }
 import ./feedback { Hint }
 import ./pile { Pile }
 import ./progress { Progress, Standing, standing_of }
@@ -43,6 +43,8 @@ pub data Board {
   latest: Verdict?,
   removed: List<Text>,
   help: HelpOffer,
+  clue: ClueOffer,
+  has_asked_for_clue: Bool,
 }
 
 export query board(user: User, db: State, id: Text) -> Board {
@@ -74,6 +76,8 @@ export query board(user: User, db: State, id: Text) -> Board {
       has_decoys: dealt.size() > dealt.needed,
       is_earned: work?.has_earned_help() == true,
     ),
+    clue: access.clue_offer(db, user, id),
+    has_asked_for_clue: work?.clue_after_try is not none,
   }
 }
 
@@ -141,6 +145,20 @@ export mutation remove_decoy(user: User, edit db: State, id: Text) {
   spec helped = work
   db.work.put((id, user.id), Private(user.id, work))
   prove identical(db.saved_work(id, user.id), some(helped))
+}
+
+// Records that she asked, which counts as help. The clue is then on her board.
+export mutation show_clue(user: User, edit db: State, id: Text) {
+  match access.clue_offer(db, user, id) {
+    :after_first_try => fail calls.invalid("Have a try first. Then you can ask for help.")
+    :no_clue => fail calls.invalid("This puzzle has no clue.")
+    :shown(_) => return
+    :ready => {
+      var work = access.own_work(db, user, id) else panic("a clue is only offered after a try")
+      work.clue_after_try = work.latest.number
+      db.work.put((id, user.id), Private(user.id, work))
+    }
+  }
 }
 
 // Judges a program without saving anything, for a mentor, or a learner who has solved the puzzle.

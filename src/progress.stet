@@ -8,8 +8,14 @@ pub data Try { number: Int, program: List<Text>, mistake: Mistake?, at: Moment }
 // A decoy that was removed, and the number of the wrong try that it followed.
 pub data Removal { line: Text, after_try: Int }
 
-// It begins with her first try.
-pub data Progress { earlier: List<Try> = [], latest: Try, removals: List<Removal> = [] }
+// It begins with her first try. If she has asked for the clue, `clue_after_try` is the number of
+// the wrong try that she asked after.
+pub data Progress {
+  earlier: List<Try> = [],
+  latest: Try,
+  removals: List<Removal> = [],
+  clue_after_try: Int? = none,
+}
 
 // A limit on what one learner can make the server store. She may go on trying after it.
 const max_earlier_tries = 99
@@ -20,11 +26,14 @@ pub fn standing_of(progress: Progress?) -> Standing {
   claim (result is :untried) == (progress is none)
   claim (result is :helped | :unaided) == (progress is some(it) and it.latest.mistake is none)
   claim (result is :unaided)
-    == (progress is some(it) and it.latest.mistake is none and it.removals.is_empty())
+    == (progress is some(it)
+      and it.latest.mistake is none
+      and it.removals.is_empty()
+      and it.clue_after_try is none)
 
   some(work) = progress else return :untried
   if not work.is_solved() { return :trying }
-  if work.removals.is_empty() { :unaided } else { :helped }
+  if work.removals.is_empty() and work.clue_after_try is none { :unaided } else { :helped }
 }
 
 pub fn Progress.is_solved(self) -> Bool { @latest.mistake is none }

@@ -11,11 +11,16 @@ pub fn with_help(progress: Progress, line: Str = "freeze") -> Progress {
   Progress { ..progress, removals: progress.removals + [removal] }
 }
 
+pub fn with_clue(progress: Progress) -> Progress {
+  Progress { ..progress, clue_after_try: progress.latest.number }
+}
+
 test "a wrong try doesn't stop a result from being unaided, but help does" {
   expect standing_of(none) is :untried
   expect standing_of(each(wrong_try(none), with_help(wrong_try(none)))) is :trying
   expect standing_of(right_try(wrong_try(none))) is :unaided
   expect standing_of(right_try(wrong_try(with_help(wrong_try(none)), "fill kettle"))) is :helped
+  expect standing_of(right_try(wrong_try(with_clue(wrong_try(none)), "fill kettle"))) is :helped
 }
 
 test "each different wrong try earns one removal" {

@@ -18,6 +18,7 @@ pub spec fn solved_unaided(db: State, puzzle_id: Text, learner_id: Text) -> Bool
     and db.saved_work(puzzle_id, learner_id) is some(work)
     and answer.is_solved_by(work.latest.program)
     and work.removals.is_empty()
+    and work.clue_after_try is none
 }
 
 pub spec fn is_her_standing(

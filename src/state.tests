@@ -3,16 +3,21 @@
 // later rule could hide its loss.
 import ../share/solution
 import ./feedback { Mistake }
-import ./progress { Removal, right_try, Try, with_help, with_try, wrong_try }
+import ./progress { Removal, right_try, Try, with_clue, with_help, with_try, wrong_try }
 
 const tea = Puzzle { title: "Tea", task: "Make tea." }
 
 // Returns the first rule that `user_id` breaks with this edit. Mo is a mentor, and the rest are
 // learners. `anns_work` is what Ann has done on the one puzzle.
-fn broken_by(user_id: Str, anns_work: Progress? = none, make_edit: fn(edit State)) -> Text? {
+fn broken_by(
+  user_id: Str,
+  anns_work: Progress? = none,
+  make_edit: fn(edit State),
+  clue: Clue? = "Water first.",
+) -> Text? {
   var before = State {}
   before.put_puzzle("tea", tea, solution.tea)
-  before.set_clue("tea", "Water first.")
+  before.set_clue("tea", clue)
   if anns_work is some(work) { put_work(edit before, "ann", work) }
   role = if user_id == "mo" { Role.mentor } else { Role.learner }
   var after = copy before, tx = saved_state.fake_tx(user_id, Moment.epoch(), role.rank())
@@ -89,6 +94,25 @@ test "help is never forgotten, and a result is final" {
   expect broken_going(right_try(helped), each(right_try(none), wrong_try(right_try(helped))))
     == rule
   expect broken_going(right_try(none), with_help(right_try(none))) == rule
+}
+
+test "asking for the clue is never forgotten or moved, and can't follow a result" {
+  rule = "help is never forgotten, and a result is final"
+  asked = with_clue(wrong_try(none))
+  expect broken_going(asked, right_try(asked)) is none
+  expect broken_going(asked, each(wrong_try(none), right_try(wrong_try(none)))) == rule
+  later = wrong_try(asked, "fill kettle")
+  expect broken_going(later, with_clue(later)) == rule
+  expect broken_going(right_try(none), with_clue(right_try(none))) == rule
+}
+
+test "a clue is asked for after a try, if there is one" {
+  rule = "a clue is asked for after a try, if there is one"
+  work = wrong_try(none)
+  expect broken_going(work, with_clue(work)) is none
+  expect broken_going(none, with_clue(work)) == rule
+  expect broken_going(work, Progress { ..work, clue_after_try: 7 }) == rule
+  expect broken_by("ann", work, db => put_work(edit db, "ann", with_clue(work)), clue: none) == rule
 }
 
 test "help never removes a needed line" {

@@ -77,6 +77,13 @@ pub State is saved_state.Stored {
       work.all_changes(before.work, (_, was, now) => is_help_earned(opened(was), opened(now)))
     kept_pace = tx.keeps_rule("a wrong try earns at most one removal", only_earned)
     proved require kept_pace
+
+    only_offered = work.all_changes(before.work, ((id, _), was, now) => {
+      is_clue_earned(opened(was), opened(now), has_clue: clues.has(id))
+    })
+
+    kept_offers = tx.keeps_rule("a clue is asked for after a try, if there is one", only_offered)
+    proved require kept_offers
   }
 
   fn invariants(before: State, after: State, edit checks: saved_state.Checks) {
@@ -160,7 +167,9 @@ fn opened<T: Copy>(row: Private<T>?) -> T? {
 fn goes_on(old_work: Progress?, new_work: Progress?) -> Bool {
   was = old_work else return true
   now = new_work else return false
-  not was.is_solved() and now.removals.starts_with(was.removals)
+  not was.is_solved()
+    and now.removals.starts_with(was.removals)
+    and (was.clue_after_try is none or now.clue_after_try == was.clue_after_try)
 }
 
 // A proof starts from any rows at all, so this says that good ones stay good. New ones start good.
@@ -216,4 +225,10 @@ fn is_help_earned(old_work: Progress?, new_work: Progress?) -> Bool {
   now.removals.size == was.removals.size + 1
     and now.removals.last()?.after_try == was.latest.number
     and was.removals.last()?.after_try != was.latest.number
+}
+
+// Asking for the clue is put down to her latest try.
+fn is_clue_earned(old_work: Progress?, new_work: Progress?, has_clue: Bool) -> Bool {
+  asked_after = new_work?.clue_after_try else return true
+  asked_after == old_work?.clue_after_try or (has_clue and asked_after == old_work?.latest.number)
 }
