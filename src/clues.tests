@@ -1,17 +1,18 @@
 // A club uses clues, through the server and the page.
 import calls { Edit, Seen }
 import tasks
-import test_tabs { css }
-import server/scenarios { anonymous, TestClient }
+import test_tabs { BrowserTab, css, open_tab }
+import server/scenarios { anonymous, becomes_true, kill, start, TestClient, wait }
 import ../share/puzzle_form { Clue, PuzzleForm }
 import ../share/solution { Solution, Step }
 import ./access { ClueOffer }
-import ./account { joined, signed_in }
+import ./account { joined, sign_in_by_form, signed_in }
 import ./main { play }
 import ./practice { ask_for_help, Board, check_each }
 import ./progress { Standing }
 import ./puzzles { published }
 import ./results
+import ./solving { pick }
 
 with scenarios, test_tabs
 
@@ -50,6 +51,20 @@ fn stuck(name: Str, id: Str) -> TestClient {
   learner
 }
 
+fn clues_on(tab: BrowserTab) -> List<Text> { tab.texts(css(".clue-text")) }
+
+fn shows_only(tab: BrowserTab, clue: Text) -> Bool {
+  clues_on(tab) == [clue] and not tab.is_visible("Show the clue")
+}
+
+fn shows_only_button(tab: BrowserTab) -> Bool {
+  clues_on(tab).is_empty() and tab.is_visible("Show the clue")
+}
+
+fn shows_neither(tab: BrowserTab) -> Bool {
+  clues_on(tab).is_empty() and not tab.is_visible("Show the clue")
+}
+
 // ## Writing it
 
 test "a mentor writes a clue with a new puzzle, and its answer shows it" {
@@ -62,7 +77,7 @@ test "a mentor writes a clue with a new puzzle, and its answer shows it" {
     tab.click("Add a decoy")
     tab.type("Decoy 1", "freeze the water")
     tab.click("Save")
-    expect tab.texts(css(".clue")) == [first_clue]
+    expect clues_on(tab) == [first_clue]
     expect saved_form(signed_in("admin").send(Server.results.overview())[0].id) == kettle_form()
   })
 }
@@ -86,7 +101,7 @@ test "a clue of 300 characters is saved, a longer one is refused, and a blank on
     tab.type("Clue", "   ")
     tab.click("Save")
     tab.click("Answer")
-    expect tab.count(css(".clue")) == 0 and tab.is_visible("There's none.")
+    expect clues_on(tab).is_empty() and tab.is_visible("There's none.")
     expect saved_form(id) == kettle_form(clue: "")
   })
 }
@@ -248,5 +263,135 @@ test "a program gets the same verdict with no clue, with one, and once it's show
         expect board_of(learner, id).latest == board_of(bo, plain_id).latest
       }
     }
+  })
+}
+
+// ## Reading it
+
+test "a learner asks for the clue after a wrong try, and can still have a decoy removed" {
+  play(() => {
+    tab = joined("ann").open_tab("/puzzles/{published(kettle_form())}")
+    expect shows_neither(tab)
+    pick(tab, boiled_early)
+    tab.click("Check my program")
+    expect tab.texts(css(".pointed-out .line-number")) == ["1"] and shows_only_button(tab)
+
+    tab.click("Show the clue")
+    expect tab.has_text(css("dialog"), "the puzzle will count as solved with help.")
+    tab.click("Keep trying")
+    expect shows_only_button(tab)
+    tab.click("Show the clue")
+    tab.click("Show it")
+    expect shows_only(tab, first_clue) and tab.is_focused(css(".clue"))
+    expect tab.is_visible("1 try") and tab.texts(css(".placed .line")) == boiled_early
+    expect tab.texts(css(".pointed-out .line-number")) == ["1"] and tab.count(css(".tile")) == 4
+
+    tab.click("Remove a decoy")
+    expect tab.texts(css(".removed .line")) == ["freeze the water"] and tab.is_visible("1 try")
+    tab.click("Move down line 1, boil the water")
+    tab.click("Check my program")
+    expect tab.is_visible("Solved with help") and shows_only(tab, first_clue)
+    expect tab.is_visible("It took 2 tries, with the clue and 1 decoy removed.")
+  })
+}
+
+test "asking keeps a program that she hasn't checked, whatever the network does" {
+  play(() => {
+    id = published(kettle_form())
+    tab = stuck("ann", id).open_tab("/puzzles/{id}")
+    tab.click("Move down line 1, boil the water")
+    tab.click("Show the clue")
+    tab.set_network(each(:lost_request(1), :lost_reply(1), :repeat(5s)))
+    tab.click("Show it")
+    wait(45s)
+    expect shows_only(tab, first_clue) and tab.texts(css(".placed .line")) == in_order
+    tab.click("Check my program")
+    expect tab.is_visible("It took 2 tries, with the clue.")
+  })
+}
+
+test "a learner who has had a decoy removed isn't warned again" {
+  play(() => {
+    id = published(kettle_form())
+    ann = stuck("ann", id)
+    ask_for_help(ann, id)
+    tab = ann.open_tab("/puzzles/{id}")
+    tab.click("Show the clue")
+    expect shows_only(tab, first_clue)
+  })
+}
+
+test "the clue stays for the learner who asked, in the mentor's latest words" {
+  play(() => {
+    id = published(kettle_form())
+    (ann, bo) = (stuck("ann", id), stuck("bo", id))
+    ask_for_clue(ann, id)
+    kill()
+    start([])
+    anns = open_tab("/puzzles/{id}", browser: "phone")
+    sign_in_by_form(anns, "ann", "a-password")
+    bos = bo.open_tab("/puzzles/{id}")
+    expect shows_only(anns, first_clue) and shows_only_button(bos)
+
+    change_clue(id, second_clue)
+    wait(15s)
+    expect shows_only(anns, second_clue) and shows_only_button(bos)
+    copy_id = signed_in("admin").send(Server.puzzles.duplicate(id))
+
+    change_clue(id, "")
+    wait(15s)
+    expect shows_neither(anns) and shows_neither(bos) and saved_form(copy_id).clue == second_clue
+
+    change_clue(id, first_clue)
+    wait(15s)
+    expect shows_only(anns, first_clue) and shows_only_button(bos)
+  })
+}
+
+test "a puzzle with no clue has no button, until a mentor writes one" {
+  play(() => {
+    id = published(kettle_form(clue: ""))
+    tab = stuck("ann", id).open_tab("/puzzles/{id}")
+    expect shows_neither(tab) and shows_neither(signed_in("admin").open_tab("/puzzles/{id}"))
+    change_clue(id, first_clue)
+    expect becomes_true(15s, () => shows_only_button(tab))
+  })
+}
+
+test "a learner who solves it at her first try sees the clue, and is unaided" {
+  play(() => {
+    tab = joined("cy").open_tab("/puzzles/{published(kettle_form())}")
+    pick(tab, in_order)
+    tab.click("Check my program")
+    expect tab.texts(css(".listing .line")) == in_order and shows_only(tab, first_clue)
+    expect tab.is_visible("You solved it unaided!")
+      and tab.is_visible("You got it on your first try.")
+    tab.click("Practice again")
+    expect shows_only(tab, first_clue) and tab.is_visible("Solved unaided")
+  })
+}
+
+test "a mentor shows the clue before checking anything, even if the puzzle is hidden" {
+  play(() => {
+    (id, admin) = (published(kettle_form()), signed_in("admin"))
+    admin.send(Server.puzzles.set_published(id, each(true, false)))
+    tab = admin.open_tab("/puzzles/{id}/results")
+    tab.click("Try it")
+    expect shows_only_button(tab)
+    tab.click("Show the clue")
+    expect shows_only(tab, first_clue) and tab.is_focused(css(".clue"))
+    expect not admin.send(Server.puzzles.get(id)).has_been_tried
+  })
+}
+
+test "the longest clue fits a phone, though it has no spaces" {
+  play(() => {
+    id = published(kettle_form(clue: "W".repeat(300)))
+    ann = stuck("ann", id)
+    ask_for_clue(ann, id)
+    if each(false, true) { check_each(ann, id, [in_order]) }
+    tab = ann.open_tab("/puzzles/{id}")
+    tab.resize(375, 667)
+    expect shows_only(tab, "W".repeat(300)) and not tab.overflows_horizontally(css("html"))
   })
 }

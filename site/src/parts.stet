@@ -36,6 +36,14 @@ pub view Listing(lines: [Text], marked: Int? = none) {
   </ol>
 }
 
+pub view ClueNote(clue: Text) {
+  <p id="clue" class="clue" tabindex="-1">
+    <Icon name={icons.lightbulb}/>
+    <span class="sr-only">"Clue: "</span>
+    <span class="clue-text">{clue}</span>
+  </p>
+}
+
 pub view BackLink(href: Href, children: view()) {
   <a class="back" href={href}><Icon name={icons.arrow_left}/>children()</a>
 }

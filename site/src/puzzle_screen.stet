@@ -10,7 +10,7 @@ import ../../src/results
 import ./accepted_orders { AcceptedOrders }
 import ./brackets { blocks_between, Brackets }
 import ./layout { Shell }
-import ./parts { BackLink }
+import ./parts { BackLink, ClueNote }
 import ./results_panel { ResultsPanel }
 
 table Tab | label: Str {
@@ -124,7 +124,7 @@ view AnswerPanel(puzzle: PuzzleForm) {
       </ul>
       <h2>"Clue"</h2>
       if puzzle.written_clue() is some(clue) {
-        <p class="task clue">{clue}</p>
+        <ClueNote clue={clue}/>
       } else {
         <p class="muted">"There's none."</p>
       }

@@ -6,7 +6,7 @@ import widgets/dialog
 import ../../src/account
 import ../../src/practice { Board, Verdict }
 import ./layout { Shell }
-import ./parts { BackLink, Listing, StandingBadge }
+import ./parts { BackLink, ClueNote, Listing, StandingBadge }
 import ./workbench { Workbench }
 
 // A learner's program, if she has changed it since her last check. It's kept on her device until
@@ -46,7 +46,7 @@ view SolveScreen(id: Text) at "/puzzles/{id}" in Shell {
     }
   </header>
   if @me.is_mentor {
-    <Practice id={id} board={@board}>
+    <Practice id={id} board={@board} is_mentor>
       "This is what a learner sees. Your tries aren't saved."
     </Practice>
   } else if @board.standing is :untried | :trying {
@@ -55,13 +55,14 @@ view SolveScreen(id: Text) at "/puzzles/{id}" in Shell {
       picked={@unchecked.value.program else (@board.latest?.program else [])}
       verdict={@board.latest}
       removed={@board.removed}
+      clue={shown_clue(@board)}
       on.change={@unchecked.set(Unchecked { program: value })}
       on.check={await check(value)}
     >
-      <HelpButton id={id} board={@board}/>
+      <HelpButtons id={id} board={@board}/>
     </Workbench>
   } else if @is_practicing {
-    <Practice id={id} board={@board}>
+    <Practice id={id} board={@board} is_mentor={false}>
       "This is just for practice, so your result won't change."
     </Practice>
   } else {
@@ -69,22 +70,41 @@ view SolveScreen(id: Text) at "/puzzles/{id}" in Shell {
   }
 }
 
-view HelpButton(id: Text, board: Board) {
-  // The first removal costs her "unaided", so it's the only one that she's asked about.
-  fn is_sure() -> Bool {
+fn shown_clue(board: Board) -> Text? {
+  if board.clue is :shown(clue) { clue } else { none }
+}
+
+view HelpButtons(id: Text, board: Board) {
+  // Her first help costs her "unaided", so it's the only one that she's asked about.
+  fn is_sure(question: Text, effect: Text, accept: Text) -> Bool {
     not board.removed.is_empty()
+      or board.has_asked_for_clue
       or await dialog.confirm(
-        "Remove a decoy?",
-        detail: "One line that isn't needed will go. When you finish, the puzzle will count as solved with help.",
-        accept: "Remove it",
+        question,
+        detail: "{effect} When you finish, the puzzle will count as solved with help.",
+        accept: accept,
         decline: "Keep trying",
       )
   }
 
+  fn remove_decoy() {
+    if await is_sure("Remove a decoy?", "One line that isn't needed will go.", "Remove it") {
+      await Server.practice.remove_decoy(id)
+    }
+  }
+
+  fn show_clue() {
+    if await is_sure("Show the clue?", "It will stay under your program.", "Show it") {
+      await Server.practice.show_clue(id)
+      Window.focus("clue")
+    }
+  }
+
+  if board.clue is :ready { <ClueButton on.click={await show_clue()}/> }
   if board.tries > 0 and board.help is not :no_decoys_left {
     <button
       disabled={board.help is not :ready}
-      on.click={if await is_sure() { await Server.practice.remove_decoy(id) }}
+      on.click={await remove_decoy()}
     >
       <Icon name={icons.life_buoy}/>
       if board.help is :ready { "Remove a decoy" } else { "Try again for more help" }
@@ -92,11 +112,15 @@ view HelpButton(id: Text, board: Board) {
   }
 }
 
-// The server judges these programs, but doesn't save them.
-view Practice(id: Text, board: Board, children: view()) {
+view ClueButton(...button) {<button ...><Icon name={icons.lightbulb}/>"Show the clue"</button>}
+
+// The server judges these programs, but doesn't save them. A mentor's clue waits behind its button,
+// as a learner's does.
+view Practice(id: Text, board: Board, is_mentor: Bool, children: view()) {
   var picked = List<Text>()
   var checked: List<Text>? = none
   var verdict: Verdict? = none
+  var shows_clue = not is_mentor
 
   <p class="alert">children()</p>
   <Workbench
@@ -104,9 +128,19 @@ view Practice(id: Text, board: Board, children: view()) {
     picked={@picked}
     verdict={@verdict}
     removed={board.removed}
+    clue={if @shows_clue { shown_clue(board) } else { none }}
     on.change={@picked = value}
     on.check={@checked = value}
-  />
+  >
+    if board.clue is :shown(_) and not @shows_clue {
+      <ClueButton
+        on.click={
+          @shows_clue = true
+          Window.focus("clue")
+        }
+      />
+    }
+  </Workbench>
   if @checked is some(program) {
     <Judge id={id} program={program} on.verdict={@verdict = value}/>
   }
@@ -140,8 +174,10 @@ view Solved(board: Board, next_id: Text?, on.practice) {
         } else {
           "It took {board.tries} tries"
         }
+        if board.has_asked_for_clue { ", with the clue" }
         if not board.removed.is_empty() {
-          ", with {board.removed.size.with_noun("decoy", "decoys")} removed"
+          if board.has_asked_for_clue { " and " } else { ", with " }
+          "{board.removed.size.with_noun("decoy", "decoys")} removed"
         }
         "."
       </p>
@@ -156,6 +192,9 @@ view Solved(board: Board, next_id: Text?, on.practice) {
         <button on.click={on.practice()}>"Practice again"</button>
       </div>
     </div>
-    <Listing lines={board.latest?.program else []}/>
+    <div class="stack">
+      <Listing lines={board.latest?.program else []}/>
+      if shown_clue(board) is some(clue) { <ClueNote clue={clue}/> }
+    </div>
   </div>
 }

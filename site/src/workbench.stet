@@ -5,6 +5,7 @@ import ../../share/solution { copies }
 import ../../src/feedback { Hint }
 import ../../src/pile { Pile, Stack }
 import ../../src/practice { Verdict }
+import ./parts { ClueNote }
 import ./program { limited_to, Row, rows, standing_hint }
 
 // `picked` is her program as it stands, and `verdict` is for the one that was last checked.
@@ -14,6 +15,7 @@ pub view Workbench(
   picked: [Text],
   verdict: Verdict?,
   removed: [Text],
+  clue: Text?,
   on.change: List<Text>,
   on.check: List<Text>,
   children: view(),
@@ -99,6 +101,7 @@ pub view Workbench(
       <div role="status">
         if verdict is some(it) { <VerdictMessage verdict={it} lines={@lines}/> }
       </div>
+      if clue is some(text) { <ClueNote clue={text}/> }
       <footer class="row">
         <button
           class="primary"
