@@ -395,3 +395,49 @@ test "the longest clue fits a phone, though it has no spaces" {
     expect shows_only(tab, "W".repeat(300)) and not tab.overflows_horizontally(css("html"))
   })
 }
+
+// ## What mentors see
+
+test "mentors see who asked for the clue, and after which try" {
+  play(() => {
+    id = published(kettle_form())
+    (ann, bo, cy) = (stuck("ann", id), stuck("bo", id), stuck("cy", id))
+    ask_for_clue(ann, id)
+    ask_for_help(ann, id)
+    ask_for_clue(bo, id)
+    check_each(bo, id, [["boil the water", "pour the water"]])
+    ask_for_clue(bo, id)
+    for learner in [ann, bo, cy] { check_each(learner, id, [in_order]) }
+
+    tab = signed_in("admin").open_tab("/puzzles/{id}/results")
+    expect tab.texts(css(".figures dd")) == ["1", "2", "0", "0"]
+    expect tab.texts(css("tbody tr > :nth-child(1)")) == ["cy", "ann", "bo"]
+    expect tab.texts(css("tbody tr > :nth-child(4)")) == ["0", "1 + clue", "Clue"]
+    tab.click("Help used")
+    expect tab.texts(css("tbody tr > :nth-child(4)"))[1] == "Clue"
+    tab.click("See bo's tries")
+    expect tab.texts(css(".attempt p")) == [
+      "Placed boil the water before fill the kettle",
+      "Asked for the clue",
+      "Left out fill the kettle",
+      "Correct",
+    ]
+  })
+}
+
+test "mentors see that she asked, even after a try that wasn't kept" {
+  set_time_limit(3m)
+  play(() => {
+    (id, ann) = (published(kettle_form()), joined("ann"))
+    asked_after = each(99, 100, 101)
+    for number in 1..=101 {
+      check_each(ann, id, [[in_order[number % 3]]])
+      if number == asked_after { ask_for_clue(ann, id) }
+    }
+
+    tab = signed_in("admin").open_tab("/puzzles/{id}/results")
+    tab.click("See ann's tries")
+    expect tab.texts(css(".attempt:has(.primary) h3"))
+      == [if asked_after == 100 { Text("1 more try, not kept") } else { "Try {asked_after}" }]
+  })
+}

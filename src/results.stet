@@ -96,6 +96,8 @@ pub data LearnerResult {
   standing: Standing,
   tries: Int,
   decoys_removed: Int,
+  has_asked_for_clue: Bool,
+  help_used: Int,  // Each decoy counts as one, and so does the clue.
   last_try: Moment?,
 }
 
@@ -119,6 +121,8 @@ fn results_for(db: State, mentor: Staff, id: Text, club: [Member]) -> Results {
         and learner.name == (db.names.row(learner.id) else "")
         and learner.tries == (db.saved_work(id, learner.id)?.latest.number else 0)
         and learner.decoys_removed == (db.saved_work(id, learner.id)?.removals.size else 0)
+        and learner.has_asked_for_clue
+          == (db.saved_work(id, learner.id)?.clue_after_try is not none)
     }
   }
 
@@ -143,13 +147,17 @@ fn results_for(db: State, mentor: Staff, id: Text, club: [Member]) -> Results {
     tally: Tally.of_work(everyones_work),
     learners: listed.map(member => {
       work: Progress? = everyones_work.get(member.id)
+      decoys_removed = work?.removals.size else 0
+      has_asked_for_clue = work?.clue_after_try is not none
       LearnerResult {
         id: member.id,
         name: account.name_of(db, member.id),
         email: member.name,
         standing: standing_of(work),
         tries: work?.latest.number else 0,
-        decoys_removed: work?.removals.size else 0,
+        decoys_removed,
+        has_asked_for_clue,
+        help_used: decoys_removed + Int(has_asked_for_clue),
         last_try: work?.latest.at,
       }
     }),
@@ -175,6 +183,7 @@ pub data History {
   standing: Standing,
   tries: List<PastTry>,
   removed_after_dropped: List<Text>,
+  clue_after_try: Int?,
 }
 
 export query history(mentor: Staff, db: State, id: Text, learner_id: Text) -> History {
@@ -191,6 +200,10 @@ export query history(mentor: Staff, db: State, id: Text, learner_id: Text) -> Hi
   }
 
   // All the help that she has had is shown, even if the try that earned it wasn't kept.
+  claim if succeeds {
+    result.clue_after_try == db.saved_work(id, learner_id)?.clue_after_try
+  }
+
   claim if succeeds {
     db.saved_work(id, learner_id) is some(work) and every removal in work.removals {
       result.removed_after_dropped.has(removal.line) or any shown in result.tries {
@@ -218,6 +231,7 @@ export query history(mentor: Staff, db: State, id: Text, learner_id: Text) -> Hi
     standing: standing_of(work),
     tries,
     removed_after_dropped: after_dropped.map(it => it.line),
+    clue_after_try: work.clue_after_try,
   }
 }
 

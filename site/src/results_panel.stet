@@ -11,7 +11,7 @@ const columns = [
   column("name", "Learner", cell_class: "wrap"),
   column("standing", "Result", cell_class: "card-top"),
   column("tries", "Tries"),
-  column("decoys_removed", "Help used"),
+  column("help_used", "Help used"),
   column("last_try", "Last try", cell_class: "wide-only"),
 ]
 
@@ -35,6 +35,7 @@ pub view ResultsPanel(id: Text, found: Results) {
             match field {
               "name" => <LearnerName learner={learner} on.open={@opened_id = learner.id}/>
               "standing" => <StandingBadge standing={learner.standing}/>
+              "help_used" => "{help_text(learner)}"
               "last_try" => if learner.last_try is some(at) { <RelativeTime at={at} is_past/> }
               else => "{@table.cell_text(learner, field)}"
             }
@@ -48,6 +49,11 @@ pub view ResultsPanel(id: Text, found: Results) {
   if @opened_id is some(learner_id) {
     <TriesSheet id={id} learner_id={learner_id} on.close={@opened_id = none}/>
   }
+}
+
+fn help_text(learner: LearnerResult) -> Text {
+  if not learner.has_asked_for_clue { return "{learner.decoys_removed}" }
+  if learner.decoys_removed == 0 { "Clue" } else { "{learner.decoys_removed} + clue" }
 }
 
 view Figure(standing: Standing, count: Int) {
@@ -130,16 +136,22 @@ view TriesSheet(id: Text, learner_id: Text, on.close) {
       if @history is some(history) {
         for at, attempt in history.tries {
           if attempt.number > at + 1 {
-            <DroppedTries count={attempt.number - at - 1} removed={history.removed_after_dropped}/>
+            <DroppedTries
+              count={attempt.number - at - 1}
+              removed={history.removed_after_dropped}
+              asked_for_clue={
+                history.clue_after_try is some(number) and at < number < attempt.number
+              }
+            />
           }
-          <PastTryView attempt={attempt}/>
+          <PastTryView attempt={attempt} asked_for_clue={history.clue_after_try == attempt.number}/>
         }
       }
     </div>
   </dialog.Sheet>
 }
 
-view PastTryView(attempt: PastTry) {
+view PastTryView(attempt: PastTry, asked_for_clue: Bool) {
   <article class="stack attempt">
     <div class="row">
       <h3>"Try {attempt.number}"</h3>
@@ -154,18 +166,19 @@ view PastTryView(attempt: PastTry) {
     } else {
       <p class="success">"Correct"</p>
     }
-    <HelpTaken removed={attempt.removed}/>
+    <HelpTaken removed={attempt.removed} asked_for_clue={asked_for_clue}/>
   </article>
 }
 
-view DroppedTries(count: Int, removed: [Text]) {
+view DroppedTries(count: Int, removed: [Text], asked_for_clue: Bool) {
   <article class="stack attempt">
     <h3>"{count.with_noun("more try", "more tries")}, not kept"</h3>
-    <HelpTaken removed={removed}/>
+    <HelpTaken removed={removed} asked_for_clue={asked_for_clue}/>
   </article>
 }
 
-view HelpTaken(removed: [Text]) {
+view HelpTaken(removed: [Text], asked_for_clue: Bool) {
+  if asked_for_clue { <p class="primary">"Asked for the clue"</p> }
   for at, line in removed key at {
     <p class="primary">"Asked for help, which removed " <code>{line}</code></p>
   }

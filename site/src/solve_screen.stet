@@ -102,10 +102,7 @@ view HelpButtons(id: Text, board: Board) {
 
   if board.clue is :ready { <ClueButton on.click={await show_clue()}/> }
   if board.tries > 0 and board.help is not :no_decoys_left {
-    <button
-      disabled={board.help is not :ready}
-      on.click={await remove_decoy()}
-    >
+    <button disabled={board.help is not :ready} on.click={await remove_decoy()}>
       <Icon name={icons.life_buoy}/>
       if board.help is :ready { "Remove a decoy" } else { "Try again for more help" }
     </button>
