@@ -4,10 +4,13 @@
 They have up to 16 identical lines of full length and hardly any constraints, so the search has to
 keep as many sets of steps as their blocks allow.
 """
+import urllib.error
+
 from built_server import new_browser, running, signed_in, wait_for_log
 
 LINE = "é" * 120
 OTHER = "é" * 119 + "è"
+CLUE = "🫖" * 300
 
 # Each is a list of blocks, which are given by their first and last positions.
 SHAPES = [
@@ -37,6 +40,7 @@ def publish_puzzle(mentor, blocks, last_line=LINE, last_after=()):
         "task": "Any order will do.",
         "lines": lines,
         "decoys": [{"id": id, "text": LINE} for id in range(8)],
+        "clue": CLUE,
     }
     id = mentor("puzzles/add", form=form)
     mentor("puzzles/set_published", id=id, is_published=True)
@@ -45,6 +49,8 @@ def publish_puzzle(mentor, blocks, last_line=LINE, last_after=()):
 
 def solve(learner, id):
     learner("practice/check", id=id, program=[LINE] * 24)
+    learner("practice/show_clue", id=id)
+    assert learner("practice/board", id=id)["clue"] == {"shown": CLUE}
     learner("practice/remove_decoy", id=id)
     learner("practice/check", id=id, program=[LINE] * 16)
     assert learner("practice/board", id=id)["standing"] == "helped"
@@ -57,9 +63,29 @@ def misplace(mentor, learner, id):
     assert len(mentor("results/of_puzzle", id=id)["mistakes"]) == 1
 
 
+def overfill_clue(mentor, id):
+    """The page stops a clue that's too long, so this checks that the server does too."""
+    saved, count = mentor("puzzles/get", id=id)["form"], len(mentor("results/overview"))
+    longer = saved | {"title": "Longer", "clue": CLUE + "!"}
+    for route, arguments in [
+        ("puzzles/add", {"form": longer}),
+        ("puzzles/update", {"id": id, "change": {"was": saved, "now": longer}}),
+    ]:
+        try:
+            mentor(route, **arguments)
+            raise AssertionError(f"{route} took a clue of 301 characters")
+        except urllib.error.HTTPError as refusal:
+            reason = refusal.read().decode()
+            assert refusal.code == 400 and "Keep the clue to 300 characters" in reason, reason
+    assert mentor("puzzles/get", id=id)["form"] == saved
+    assert len(mentor("results/overview")) == count
+    assert mentor("puzzles/get", id=mentor("puzzles/duplicate", id=id))["form"]["clue"] == CLUE
+
+
 with running():
     mentor, learner = signed_in("admin"), join_learner()
     for blocks in SHAPES:
         print(f"blocks: {blocks}")
         solve(learner, publish_puzzle(mentor, blocks))
         misplace(mentor, learner, publish_puzzle(mentor, blocks, OTHER, range(15)))
+    overfill_clue(mentor, publish_puzzle(mentor, []))

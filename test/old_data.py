@@ -18,6 +18,11 @@ id, ann_id = puzzle["id"], old_replies["results/of_puzzle"]["learners"][0]["id"]
 for line in puzzle["form"]["lines"]:
     line["block_ends"] = []
 
+# The replies have since gained fields for clues, of which this club has none.
+puzzle["form"]["clue"] = ""
+old_replies["results/of_puzzle"]["learners"][0] |= {"has_asked_for_clue": False, "help_used": 1}
+old_replies["practice/board"] |= {"clue": "no_clue", "has_asked_for_clue": False}
+
 with tarfile.open(HERE / "before_blocks.tar.gz") as store:
     store.extractall()
 
