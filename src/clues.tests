@@ -291,7 +291,7 @@ test "a learner asks for the clue after a wrong try, and can still have a decoy 
     tab.click("Move down line 1, boil the water")
     tab.click("Check my program")
     expect tab.is_visible("Solved with help") and shows_only(tab, first_clue)
-    expect tab.is_visible("It took 2 tries, with the clue and 1 decoy removed.")
+    expect tab.is_visible("It took 2 tries, with the clue shown and 1 decoy removed.")
   })
 }
 
@@ -306,7 +306,7 @@ test "asking keeps a program that she hasn't checked, whatever the network does"
     wait(45s)
     expect shows_only(tab, first_clue) and tab.texts(css(".placed .line")) == in_order
     tab.click("Check my program")
-    expect tab.is_visible("It took 2 tries, with the clue.")
+    expect tab.is_visible("It took 2 tries, with the clue shown.")
   })
 }
 

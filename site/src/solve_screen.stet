@@ -171,7 +171,7 @@ view Solved(board: Board, next_id: Text?, on.practice) {
         } else {
           "It took {board.tries} tries"
         }
-        if board.has_asked_for_clue { ", with the clue" }
+        if board.has_asked_for_clue { ", with the clue shown" }
         if not board.removed.is_empty() {
           if board.has_asked_for_clue { " and " } else { ", with " }
           "{board.removed.size.with_noun("decoy", "decoys")} removed"
