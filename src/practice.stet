@@ -60,6 +60,18 @@ export query board(user: User, db: State, id: Text) -> Board {
       and result.latest?.hint == hers?.latest.mistake?.hint()
   }
 
+  // She's sent the clue as it's worded now, just when she has asked for it or solved the puzzle.
+  spec has_asked = hers?.clue_after_try is not none
+  spec may_read = user.role >= Role.mentor.rank() or has_asked or hers?.is_solved() == true
+  claim if succeeds {
+    result.has_asked_for_clue == has_asked and match result.clue {
+      :shown(clue) => may_read and db.saved_clue(id) is some(saved) and clue == saved
+      :ready => not may_read and hers is not none and db.saved_clue(id) is not none
+      :no_clue => db.saved_clue(id) is none
+      :after_first_try => not may_read and hers is none
+    }
+  }
+
   (puzzle, answer) = access.puzzle_to_solve(db, user, id)
   work = access.own_work(db, user, id)
   removed = work?.removed_lines() else []
@@ -102,6 +114,12 @@ export mutation check(user: User, edit db: State, edit tx: Tx, id: Text, program
       and now.latest.program == program
       and now.is_solved() == is_correct
       and now.removals == (was?.removals else [])
+  }
+
+  // A new try's pointer comes from the answer and her program alone, so no clue can change it.
+  claim if succeeds and was?.latest.program != program {
+    (old db).saved_answer(id) is some(answer)
+      and db.saved_work(id, user.id)?.latest.mistake == feedback.find_mistake(answer, program)
   }
 
   (answer, work) = access.puzzle_in_progress(db, user, id)
@@ -149,6 +167,28 @@ export mutation remove_decoy(user: User, edit db: State, id: Text) {
 
 // Records that she asked, which counts as help. The clue is then on her board.
 export mutation show_clue(user: User, edit db: State, id: Text) {
+  spec was = (old db).saved_work(id, user.id)
+  spec is_learner = user.role < Role.mentor.rank()
+  claim if is_learner {
+    succeeds
+      == ((old db).puzzles.row(id)?.is_published == true
+        and (old db).saved_clue(id) is not none
+        and was is not none)
+  }
+
+  // Her tries and her removals stay as they are, and only her first asking is recorded.
+  claim if succeeds and is_learner and was is some(hers) and not hers.is_solved() {
+    db.saved_work(id, user.id)
+      == Progress { ..hers, clue_after_try: hers.clue_after_try else hers.latest.number }
+  } else {
+    db.saved_work(id, user.id) == was
+  }
+
+  // Having read it, she can't go on to count as unaided.
+  claim if succeeds and is_learner and was?.is_solved() != true {
+    db.saved_work(id, user.id)?.clue_after_try is not none
+  }
+
   match access.clue_offer(db, user, id) {
     :after_first_try => fail calls.invalid("Have a try first. Then you can ask for help.")
     :no_clue => fail calls.invalid("This puzzle has no clue.")
@@ -168,6 +208,11 @@ export query try_out(user: User, db: State, id: Text, program: List<Text>) -> Ve
       none => answer.is_solved_by(program)
       some(hint) => hint.is_true_of(answer, program) and not answer.is_solved_by(program)
     }
+  }
+
+  claim if succeeds {
+    db.saved_answer(id) is some(answer)
+      and result.hint == feedback.find_mistake(answer, program)?.hint()
   }
 
   answer = access.puzzle_to_try_out(db, user, id)

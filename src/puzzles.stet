@@ -19,7 +19,11 @@ fn full_puzzle(db: State, mentor: Staff, id: Str) -> FullPuzzle {
   }
 }
 
-export query get(mentor: Staff, db: State, id: Text) -> FullPuzzle { full_puzzle(db, mentor, id) }
+export query get(mentor: Staff, db: State, id: Text) -> FullPuzzle {
+  claim if succeeds { result.form.clue == (db.saved_clue(id) else "") }
+
+  full_puzzle(db, mentor, id)
+}
 
 // A new puzzle is hidden, so that the mentor can try it first. Returns its id.
 export mutation add(_: Staff, edit db: State, edit tx: Tx, form: PuzzleForm) -> Text {
@@ -85,11 +89,11 @@ export mutation update(
   form = change.over(PuzzleForm.of(saved.title, saved.task, saved_answer, clue: saved_clue))
   PuzzleForm { title, task, lines, decoys, .. } = form
   clue = form.written_clue()
+  db.set_clue(id, clue)
 
   // Lines that have been tried aren't tidied again, since that might change them.
   if db.has_been_tried(id) and form == PuzzleForm.of(title, task, saved_answer, clue: form.clue) {
     db.puzzles.put(id, Puzzle { ..saved, title, task })
-    db.set_clue(id, clue)
     return PuzzleForm.of(title, task, saved_answer, clue: clue)
   }
 
@@ -104,7 +108,10 @@ export mutation update(
   prove if db.has_been_tried(id) { identical(db.saved_answer(id), some(answer)) }
 
   db.put_puzzle(id, Puzzle { ..saved, title, task }, answer)
-  db.set_clue(id, clue)
+  prove every key: (Text, Text) {
+    db.work.row(key) is none or identical(db.saved_answer(key.0), (old db).saved_answer(key.0))
+  }
+
   PuzzleForm.of(title, task, answer, clue: clue)
 }
 
@@ -128,6 +135,8 @@ export mutation set_published(mentor: Staff, edit db: State, id: Text, is_publis
 }
 
 export mutation delete(mentor: Staff, edit db: State, seen: Seen<FullPuzzle>) {
+  claim if succeeds { db.saved_clue(seen.value.id) is none }
+
   id = seen.value.id
   if db.has_been_tried(id) {
     fail calls.invalid("A learner has tried this puzzle, so it can't be deleted. Hide it instead.")

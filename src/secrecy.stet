@@ -3,10 +3,12 @@
 //
 // Take any two clubs that differ only in what she may not see. Each export that she can call gives
 // the same reply or refusal in both, and leaves them still looking alike to her. So that holds for
-// any series of calls, until a pointer or a removed decoy differs. Add a proof for each new export.
+// any series of calls, until a pointer, a removed decoy or what she may know of a clue differs. Add
+// a proof for each new export.
 import calls { CallError }
 import error
 import server/backend { Tx, User }
+import ../share/puzzle_form { Clue }
 import ../share/solution { Solution }
 import ./account
 import ./feedback { Hint }
@@ -41,7 +43,19 @@ spec fn is_puzzle_alike(one: State, other: State, user_id: Text, id: Text) -> Bo
         and other.saved_answer(id) is some(second)
         and pile.have_same_lines(first, second)
         and is_work_alike(one.saved_work(id, user_id), other.saved_work(id, user_id))
+        and is_clue_alike(one, other, user_id, id)
     }
+}
+
+// She knows whether there's a clue once she has tried, and its words once she has asked for it or
+// solved the puzzle.
+spec fn is_clue_alike(one: State, other: State, user_id: Text, id: Text) -> Bool {
+  work = one.saved_work(id, user_id) else return true
+  if work.clue_after_try is not none or work.latest.mistake is none {
+    identical(one.saved_clue(id), other.saved_clue(id))
+  } else {
+    (one.saved_clue(id) is none) == (other.saved_clue(id) is none)
+  }
 }
 
 // She knows her own pointer, but not the fuller account that's saved for the mentors.
@@ -52,6 +66,7 @@ spec fn is_work_alike(one: Progress?, other: Progress?) -> Bool {
         and identical(first.latest.program, second.latest.program)
         and identical(first.latest.mistake?.hint(), second.latest.mistake?.hint())
         and identical(first.removals, second.removals)
+        and first.clue_after_try == second.clue_after_try
     }
 }
 
@@ -97,12 +112,31 @@ pub fn board_keeps_secrets(one: State, other: State, user: User, id: Text) -> Pr
   claim result
 
   prove is_puzzle_alike(one, other, user.id, id)
+  spec removed = one.saved_work(id, user.id)?.removed_lines() else []
+  prove if is_published(one, id) {
+    identical(removed, other.saved_work(id, user.id)?.removed_lines() else [])
+  }
+
+  proof if is_published(one, id)
+      and one.saved_answer(id) is some(answer)
+      and other.saved_answer(id) is some(other_answer) {
+    prove every seed: Text {
+      if pile.deal(answer, removed, seed) returns dealt
+          and pile.deal(other_answer, removed, seed) returns other_dealt {
+        identical(dealt, other_dealt)
+      }
+    } by {
+      pile.are_dealt_alike(answer, other_answer, removed, seed)
+    }
+  }
+
   first = outcome(() => practice.board(user, one, id))
   second = outcome(() => practice.board(user, other, id))
   proof_only(identical(first, second))
 }
 
-// Whether a try is refused, and why, tells her nothing. All that she learns is its pointer.
+// Whether a try is refused, and why, tells her nothing. All that she learns is its pointer, whether
+// there's a clue, and the clue itself if she has solved the puzzle.
 pub fn check_keeps_secrets(
   edit one: State,
   edit other: State,
@@ -119,8 +153,9 @@ pub fn check_keeps_secrets(
   second = refusal_of_check(user, edit other, edit tx, id, program)
   prove identical(first, second)
   spec is_told_apart = first is none
-    and one.saved_work(id, user.id)?.latest.mistake?.hint()
-      != other.saved_work(id, user.id)?.latest.mistake?.hint()
+    and (one.saved_work(id, user.id)?.latest.mistake?.hint()
+        != other.saved_work(id, user.id)?.latest.mistake?.hint()
+      or not is_clue_alike(one, other, user.id, id))
   prove every rest: Text { rest == id or is_puzzle_alike(one, other, user.id, rest) }
   proof_only(identical(first, second) and (is_told_apart or look_alike(one, other, user)))
 }
@@ -139,6 +174,7 @@ fn refusal_of_check(
     (old db).saved_answer(id) is some(answer)
       and db.saved_work(id, user.id) is some(now)
       and identical(now.removals, was?.removals else [])
+      and now.clue_after_try == was?.clue_after_try
       and identical(now.latest.program, program)
       and if was is some(work) and work.latest.program == program {
         identical(now.latest, work.latest)
@@ -188,10 +224,39 @@ fn refusal_of_help(user: User, edit db: State, id: Text) -> Refusal? {
       and pile.next_decoy(answer, work.removed_lines(), work.latest.program) is some(line)
       and db.saved_work(id, user.id) is some(now)
       and identical(now.latest, work.latest)
+      and now.clue_after_try == work.clue_after_try
       and identical(now.removals, work.removals + [Removal { line, after_try: work.latest.number }])
   }
 
   practice.remove_decoy(user, edit db, id) catch refusal {
+    return match refusal {
+      CallError(e) => Refusal.call(e)
+      error.Error(e) => Refusal.server(e)
+    }
+  }
+
+  none
+}
+
+// And for the clue. All that she learns is its words.
+pub fn show_clue_keeps_secrets(
+  edit one: State,
+  edit other: State,
+  user: User,
+  id: Text,
+) -> ProofOnly<Bool> fails nothing {
+  proved require look_alike(one, other, user)
+  claim result
+
+  prove is_puzzle_alike(one, other, user.id, id)
+  first = refusal_of_clue(user, edit one, id)
+  second = refusal_of_clue(user, edit other, id)
+  spec is_told_apart = first is none and one.saved_clue(id) != other.saved_clue(id)
+  proof_only(identical(first, second) and (is_told_apart or look_alike(one, other, user)))
+}
+
+fn refusal_of_clue(user: User, edit db: State, id: Text) -> Refusal? {
+  practice.show_clue(user, edit db, id) catch refusal {
     return match refusal {
       CallError(e) => Refusal.call(e)
       error.Error(e) => Refusal.server(e)
