@@ -14,7 +14,7 @@ pub fn pick(tab: BrowserTab, lines: [Text]) {
   for line in lines { tab.click("Pick {line}") }
 }
 
-fn program(tab: BrowserTab) -> List<Text> { tab.texts(css(".placed .line")) }
+pub fn program(tab: BrowserTab) -> List<Text> { tab.texts(css(".placed .line")) }
 
 fn pointed_out(tab: BrowserTab) -> List<Text> { tab.texts(css(".pointed-out .line")) }
 

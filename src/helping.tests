@@ -1,0 +1,126 @@
+// What a removed decoy does to the program on a learner's screen.
+import test_tabs { BrowserTab, css }
+import server/scenarios
+import ../share/puzzle_form { PuzzleForm }
+import ./account { joined, signed_in }
+import ./main { play }
+import ./practice { check_each }
+import ./puzzles { published }
+import ./samples
+import ./solving { pick, program, published_chain }
+
+with scenarios, test_tabs
+
+const step = "step forward"
+const to_the_gem: List<Text> = [step, step, "turn left", step, step, "pick up the gem"]
+const too_far: List<Text> = [step, step, step, "turn left", step, step, "pick up the gem"]
+
+fn published_gem() -> Text {
+  (puzzle, answer) = copy samples.all()[3]
+  published(PuzzleForm.of(puzzle.title, puzzle.task, answer))
+}
+
+fn published_kettle() -> Text {
+  published_chain(["fill", "boil", "pour"], decoy_texts: ["pour"])
+}
+
+fn marked_numbers(tab: BrowserTab) -> List<Text> { tab.texts(css(".pointed-out .line-number")) }
+
+fn take_help(tab: BrowserTab) {
+  tab.click("Remove a decoy")
+  tab.click("Remove it")
+}
+
+test "help takes the step too many, and leaves a correct walk to the gem" {
+  play(() => {
+    (id, ann) = (published_gem(), joined("ann"))
+    tab = ann.open_tab("/puzzles/{id}")
+    pick(tab, too_far)
+    tab.click("Check my program")
+    expect marked_numbers(tab) == ["3"]
+    take_help(tab)
+    expect program(tab) == to_the_gem and marked_numbers(tab).is_empty()
+    tab.reload()
+    for screen in [tab, ann.open_tab("/puzzles/{id}", browser: "phone")] {
+      expect program(screen) == to_the_gem and marked_numbers(screen).is_empty()
+    }
+
+    tab.click("Check my program")
+    expect tab.is_visible("Solved with help")
+      and tab.is_visible("It took 2 tries, with 1 decoy removed.")
+
+    results = signed_in("admin").open_tab("/puzzles/{id}/results")
+    results.click("ann")
+    expect results.texts(css("dialog .listing .line")) == too_far + to_the_gem
+  })
+}
+
+// Checks a program that's wrong at line 1, and has the spare "pour" removed.
+fn helped_at_kettle(lines: List<Text>) -> BrowserTab {
+  (id, ann) = (published_kettle(), joined("ann"))
+  check_each(ann, id, [lines])
+  tab = ann.open_tab("/puzzles/{id}")
+  expect marked_numbers(tab) == ["1"] and tab.is_visible("1 is a decoy")
+  take_help(tab)
+  expect tab.is_visible("You need them all")
+  tab
+}
+
+test "help takes the copy that's marked" {
+  play(() => {
+    tab = helped_at_kettle(["pour", "fill", "boil", "pour"])
+    expect program(tab) == ["fill", "boil", "pour"] and marked_numbers(tab).is_empty()
+  })
+}
+
+test "help takes the last copy if none is marked" {
+  play(() => {
+    tab = helped_at_kettle(["boil", "pour", "fill", "pour"])
+    expect program(tab) == ["boil", "pour", "fill"] and marked_numbers(tab) == ["1"]
+  })
+}
+
+test "help leaves a program that her pile can still make" {
+  play(() => {
+    tab = helped_at_kettle(["pour", "fill", "boil"])
+    expect program(tab) == ["pour", "fill", "boil"] and marked_numbers(tab) == ["1"]
+  })
+}
+
+test "help goes by the mark on her screen, if she has changed her program since the check" {
+  play(() => {
+    (id, ann) = (published_kettle(), joined("ann"))
+    check_each(ann, id, [["pour", "fill", "boil", "pour"]])
+    tab = ann.open_tab("/puzzles/{id}")
+    tab.click("Move down line 1, pour")
+    expect marked_numbers(tab).is_empty()
+    take_help(tab)
+    expect program(tab) == ["fill", "pour", "boil"]
+  })
+}
+
+test "a later try on another device doesn't change which line help took" {
+  play(() => {
+    (id, ann) = (published_gem(), joined("ann"))
+    check_each(ann, id, [too_far])
+    tab = ann.open_tab("/puzzles/{id}")
+    tab.click("Pick turn right")
+    take_help(tab)
+    expect program(tab) == to_the_gem + ["turn right"]
+    check_each(ann, id, [["turn left"]])
+    tab.reload()
+    expect tab.is_visible("2 tries") and program(tab) == to_the_gem + ["turn right"]
+  })
+}
+
+test "a program that only help has changed gives way to a later try on another device" {
+  play(() => {
+    (id, ann) = (published_gem(), joined("ann"))
+    check_each(ann, id, [too_far])
+    tab = ann.open_tab("/puzzles/{id}")
+    take_help(tab)
+    check_each(ann, id, [["turn left"]])
+    tab.reload()
+    expect program(tab) == ["turn left"]
+  })
+}
