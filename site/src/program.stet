@@ -4,15 +4,62 @@ import ../../src/feedback { Hint }
 import ../../src/pile { Pile }
 import ../../src/practice { Verdict }
 
-// Leaves out the lines that the pile no longer has, as when a decoy has been removed.
-pub fn limited_to(program: [Text], pile: Pile) -> List<Text> {
+// Leaves out the lines that the pile no longer has, as when a decoy has been removed. It goes by
+// nothing but what she can see, so what it takes tells her no more of the answer.
+pub fn limited_to(program: [Text], pile: Pile, verdict: Verdict?) -> List<Text> {
+  claim every line: Text {
+    result.count_of(line) == min(program.count_of(line), max(0, stock(pile, line)))
+  }
+
+  claim if fits(program, pile) { result == program }
+
+  // With one copy too many, the marked one goes, or else the last, and nothing else changes.
+  claim every at, line in program {
+    rest = program[..at] + program[at + 1..]
+    is_a_copy_marked = any other, it in program {
+      it == line and is_marked(program, verdict, other)
+    }
+
+    goes = if is_a_copy_marked {
+      is_marked(program, verdict, at)
+    } else {
+      not program[at + 1..].has(line)
+    }
+
+    if goes and fits(rest, pile) and not fits(program, pile) { result == rest }
+  }
+
+  // However many lines go, none is above the mark. A true pointer's lines above always fit.
+  claim every at in 0..program.size {
+    if is_marked(program, verdict, at) and fits(program[..at], pile) {
+      result.starts_with(program[..at])
+    }
+  }
+
+  _ = verdict
   var kept = List<Text>()
   for line in program {
-    available = pile.stacks.first_where(stack => stack.line == line)?.copies else 0
-    if copies(kept, line) < available { kept.push(line) }
+    if copies(kept, line) < stock(pile, line) { kept.push(line) }
   }
 
   kept
+}
+
+fn stock(pile: Pile, line: Text) -> Int {
+  pile.stacks.first_where(stack => stack.line == line)?.copies else 0
+}
+
+spec fn fits(program: [Text], pile: Pile) -> Bool {
+  every line in program { program.count_of(line) <= stock(pile, line) }
+}
+
+// Whether her last check pointed to this line, and she hasn't changed it or those above it.
+spec fn is_marked(program: [Text], verdict: Verdict?, at: Int) -> Bool {
+  verdict is some(it)
+    and it.hint is some(:misplaced(pointed))
+    and pointed == at
+    and at < it.program.size
+    and program.starts_with(it.program[..at + 1])
 }
 
 // A row keeps its id as it moves, unless it passes an identical line.

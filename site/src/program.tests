@@ -1,3 +1,4 @@
+import ../../share/solution { Word, texts }
 import ../../src/pile { Stack }
 
 test "a removed decoy leaves the program, and a needed copy of it stays" {
@@ -6,7 +7,18 @@ test "a removed decoy leaves the program, and a needed copy of it stays" {
     needed: 2,
   }
 
-  expect limited_to(["skip", "hop", "rest", "hop"], pile) == ["hop", "rest"]
+  expect limited_to(["skip", "hop", "rest", "hop"], pile, none) == ["hop", "rest"]
+}
+
+test "help takes a line that's marked, if she has a copy too many of it" (
+  above: List<Word>,
+  marked: Word,
+  below: List<Word>,
+) {
+  (checked, rest) = (texts(above + [marked] + below), texts(above + below))
+  stacks = texts(Word.all).map(line => Stack { line, copies: copies(rest, line) })
+  verdict = Verdict { program: checked, hint: Hint.misplaced(above.size) }
+  expect limited_to(checked, Pile { stacks, needed: rest.size }, verdict) == rest
 }
 
 test "blocks are indented, and a stray end does no harm" {

@@ -20,7 +20,7 @@ pub view Workbench(
   on.check: List<Text>,
   children: view(),
 ) {
-  live lines = limited_to(picked, pile)
+  live lines = limited_to(picked, pile, verdict)
   live hint = if verdict is some(it) { standing_hint(it, @lines) } else { none }
 
   fn move(from: Int, to: Int) {
