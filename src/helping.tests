@@ -50,7 +50,7 @@ test "help takes the step too many, and leaves a correct walk to the gem" {
       and tab.is_visible("It took 2 tries, with 1 decoy removed.")
 
     results = signed_in("admin").open_tab("/puzzles/{id}/results")
-    results.click("ann")
+    results.click("See ann's tries")
     expect results.texts(css("dialog .listing .line")) == too_far + to_the_gem
   })
 }

@@ -121,6 +121,14 @@ pub proof fn are_dealt_alike(one: Solution, other: Solution, removed: [Text], se
   claim identical(deal(one, removed, seed), deal(other, removed, seed))
 }
 
+// So help has no reason to take any of the lines above a pointer out of her program.
+pub proof fn has_enough_to_begin(answer: Solution, removed: [Text], seed: Str, above: [Text]) {
+  require are_all_decoys(answer, removed) and answer.can_begin_with(above)
+  claim has_enough(deal(answer, removed, seed).stacks, above)
+
+  solution.uses_only_needed_lines(answer, above)
+}
+
 // Chooses the next decoy to remove. It's most useful to lose one that the learner fell for, so
 // those in her program go first. Returns none if they've all gone.
 pub fn next_decoy(answer: Solution, removed: [Text], program: [Text]) -> Text? {

@@ -15,7 +15,6 @@ pub fn limited_to(program: [Text], pile: Pile, verdict: Verdict?) -> List<Text> 
 
   // With one copy too many, the marked one goes, or else the last, and nothing else changes.
   claim every at, line in program {
-    rest = program[..at] + program[at + 1..]
     is_a_copy_marked = any other, it in program {
       it == line and is_marked(program, verdict, other)
     }
@@ -23,22 +22,74 @@ pub fn limited_to(program: [Text], pile: Pile, verdict: Verdict?) -> List<Text> 
     goes = if is_a_copy_marked {
       is_marked(program, verdict, at)
     } else {
-      not program[at + 1..].has(line)
+      is_last_copy(program, at)
     }
 
-    if goes and fits(rest, pile) and not fits(program, pile) { result == rest }
+    if goes and has_one_too_many(program, pile, line) {
+      result == program[..at] + program[at + 1..]
+    }
   }
 
-  // However many lines go, none is above the mark. A true pointer's lines above always fit.
+  // However many lines go, none is above the mark. Those fit, by pile.has_enough_to_begin.
   claim every at in 0..program.size {
     if is_marked(program, verdict, at) and fits(program[..at], pile) {
       result.starts_with(program[..at])
     }
   }
 
-  _ = verdict
+  if verdict is some(it)
+      and standing_hint(it, program) is some(:misplaced(at))
+      and copies(program, program[at]) > stock(pile, program[at]) {
+    return first_copies(program[..at] + program[at + 1..], pile)
+  }
+
+  first_copies(program, pile)
+}
+
+fn first_copies(program: [Text], pile: Pile) -> List<Text> {
+  claim every line: Text {
+    result.count_of(line) == min(program.count_of(line), max(0, stock(pile, line)))
+  }
+
+  claim if fits(program, pile) { result == program }
+  claim every at in 0..program.size {
+    if fits(program[..at], pile) { result.starts_with(program[..at]) }
+  }
+
+  claim every at in 0..program.size {
+    if is_last_copy(program, at) and has_one_too_many(program, pile, program[at]) {
+      result == program[..at] + program[at + 1..]
+    }
+  }
+
   var kept = List<Text>()
-  for line in program {
+  for done, line in program {
+    invariant every text: Text {
+      kept.count_of(text) == min(program[..done].count_of(text), max(0, stock(pile, text)))
+    }
+
+    invariant if fits(program[..done], pile) { kept == program[..done] }
+    invariant every at in 0..done {
+      if fits(program[..at], pile) { kept.starts_with(program[..at]) }
+    }
+
+    invariant every at in 0..done {
+      if is_last_copy(program, at) and has_one_too_many(program, pile, program[at]) {
+        kept == program[..at] + program[at + 1..done]
+      }
+    }
+
+    prove program[..done].count_of(line) < program.count_of(line)
+    prove every at in 0..done {
+      if program[at] == line {
+        program[..at].count_of(line) < program[..done].count_of(line)
+      }
+    }
+
+    prove if is_last_copy(program, done) and has_one_too_many(program, pile, line) {
+      fits(program[..done], pile)
+    }
+
     if copies(kept, line) < stock(pile, line) { kept.push(line) }
   }
 
@@ -46,11 +97,26 @@ pub fn limited_to(program: [Text], pile: Pile, verdict: Verdict?) -> List<Text> 
 }
 
 fn stock(pile: Pile, line: Text) -> Int {
+  claim if pile.stacks.all(stack => stack.line != line) {
+    result == 0
+  } else {
+    any stack in pile.stacks { stack.line == line and stack.copies == result }
+  }
+
   pile.stacks.first_where(stack => stack.line == line)?.copies else 0
 }
 
 spec fn fits(program: [Text], pile: Pile) -> Bool {
   every line in program { program.count_of(line) <= stock(pile, line) }
+}
+
+spec fn has_one_too_many(program: [Text], pile: Pile, spare: Text) -> Bool {
+  program.count_of(spare) == stock(pile, spare) + 1
+    and every line in program { line == spare or program.count_of(line) <= stock(pile, line) }
+}
+
+spec fn is_last_copy(program: [Text], at: Int) -> Bool {
+  program.get(at) is some(line) and program[..at].count_of(line) == program.count_of(line) - 1
 }
 
 // Whether her last check pointed to this line, and she hasn't changed it or those above it.

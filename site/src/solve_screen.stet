@@ -7,6 +7,7 @@ import ../../src/account
 import ../../src/practice { Board, Verdict }
 import ./layout { Shell }
 import ./parts { BackLink, ClueNote, Listing, StandingBadge }
+import ./program { limited_to }
 import ./workbench { Workbench }
 
 // A learner's program, if she has changed it since her last check. It's kept on her device until
@@ -28,6 +29,15 @@ view SolveScreen(id: Text) at "/puzzles/{id}" in Shell {
     sent = copy @unchecked.value
     await Server.practice.check(id, program)
     if @unchecked.value == sent { @unchecked.set(Unchecked {}) }
+  }
+
+  // Which line help takes depends on the mark, so that's saved before a later try can move it.
+  task settle_help {
+    restart on @board.removed
+
+    picked = @unchecked.value.program else return
+    kept = limited_to(picked, @board.pile, @board.latest)
+    if kept != picked { @unchecked.set(Unchecked { program: kept }) }
   }
 
   <title>{@board.title}</title>
