@@ -328,3 +328,23 @@ test "on a phone, nothing in the pile moves as lines are picked, missed and put 
     expect tab.is_visible("Missing") and tiles(tab) == at_first
   })
 }
+
+// ## Identical lines
+
+fn picked_at_chain(lines: [Text]) -> BrowserTab {
+  tab = joined("ann").open_tab("/puzzles/{published_chain(lines)}")
+  pick(tab, lines)
+  tab
+}
+
+test "a double click puts back one line, even if the next is identical" {
+  play(() => {
+    first = each("step forward", "turn right")
+    tab = picked_at_chain([first, "step forward", "turn left", "pick up the gem"])
+    tab.double_click("Put back line 1, {first}")
+    expect program(tab) == ["step forward", "turn left", "pick up the gem"]
+    wait(1s)
+    tab.click("Put back line 1, step forward")
+    expect program(tab) == ["turn left", "pick up the gem"]
+  })
+}
