@@ -1,4 +1,5 @@
 // A learner solves puzzles through the page.
+import random
 import test_tabs { BoundingBox, BrowserTab, css }
 import server/scenarios { becomes_true, wait }
 import ../share/puzzle_form { DecoyLine, ProgramLine, PuzzleForm, tea_form }
@@ -346,5 +347,85 @@ test "a double click puts back one line, even if the next is identical" {
     wait(1s)
     tab.click("Put back line 1, step forward")
     expect program(tab) == ["turn left", "pick up the gem"]
+  })
+}
+
+type Gesture = put_back | double_put_back | arrow | double_arrow | handle
+
+// The CSS for a line's row, or for something in it.
+fn in_line(at: Int, selector: Str = "") -> Text { css(".sheet li:nth-child({at + 1}){selector}") }
+
+// Carries the line whose handle has the focus, by the keys.
+fn carry(tab: BrowserTab, places: Int) {
+  tab.press("space")
+  for _ in 0..places.abs() {
+    tab.press(if places < 0 { "up" } else { "down" })
+  }
+
+  tab.press("space")
+}
+
+test "whatever she does to a line happens to it alone, and the focus stays with it" {
+  set_time_limit(3m)
+  play(() => {
+    var expected: List<Text> = ["hop", "hop", "hop", "rest", "rest", "hop"]
+    tab = picked_at_chain(expected)
+    var rng = random.new(each(1, 2))
+    for _ in 0..30 {
+      (from, other) = (rng.below(expected.size), rng.below(expected.size))
+      line = expected.remove(from)
+      name = "line {from + 1}, {line}"
+      (arrow, beside) = match (other - from).clamp(-1, 1) {
+        0 if from == 0 => ("Move down", 1)
+        1 => ("Move down", from + 1)
+        else => ("Move up", from - 1)
+      }
+
+      gesture = Gesture.all[rng.below(Gesture.all.size)]
+      match gesture {
+        :put_back => tab.click("Put back {name}")
+        :double_put_back => tab.double_click("Put back {name}")
+        :arrow => tab.press_in("{arrow} {name}", "enter")
+        :double_arrow => tab.double_click("{arrow} {name}")
+        :handle => {
+          tab.focus(in_line(from, " [aria-label='Move {line}']"))
+          carry(tab, other - from)
+        }
+      }
+
+      wait(1s)
+      if gesture is :put_back | :double_put_back {
+        expect program(tab) == expected
+        tab.click("Pick {line}")
+        expected.push(line)
+      } else {
+        to = if gesture is :handle { other } else { beside }
+        expected.insert(to, line)
+        expect program(tab) == expected and tab.count(in_line(to, ":focus-within")) == 1
+      }
+    }
+  })
+}
+
+test "the keys go on moving the line that she dropped, past an identical one" {
+  play(() => {
+    tab = picked_at_chain(["hop", "hop", "turn", "rest"])
+    tab.focus(in_line(0, " [aria-label='Move hop']"))
+    for places in [2, 1] { carry(tab, places) }
+    expect program(tab) == ["hop", "turn", "rest", "hop"]
+  })
+}
+
+test "she keeps hold of a line while help takes an identical one" {
+  play(() => {
+    (id, ann) =
+      (published_chain(["rest", "hop", "turn", "hop"], decoy_texts: ["hop"]), joined("ann"))
+    check_each(ann, id, [["hop", "rest", "hop", "turn", "hop"]])
+    tab = ann.open_tab("/puzzles/{id}")
+    tab.press_in(in_line(2, " [aria-label='Move hop']"), "space")
+    ask_for_help(ann, id)
+    expect becomes_true(15s, () => tab.is_visible("4 of 4 lines"))
+    for key in ["up", "space"] { tab.press(key) }
+    expect program(tab) == ["hop", "rest", "turn", "hop"]
   })
 }
