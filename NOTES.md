@@ -24,6 +24,7 @@ The rules:
 11. A clue never changes which programs are accepted, or which line a wrong try is pointed to.
 12. A learner doesn't see a clue until she has asked for it after a wrong try, or has solved the puzzle.
 13. Help never takes away a line above the one that's marked. Which copy leaves her program depends only on what she can already see.
+14. Whatever a learner does to a line of her program happens to that line alone, even if another is identical.
 
 ## Other rules
 - A puzzle has 2 to 16 needed lines and up to 8 decoys. A line has up to 120 characters.

@@ -401,7 +401,11 @@ test "whatever she does to a line happens to it alone, and the focus stays with 
       } else {
         to = if gesture is :handle { other } else { beside }
         expected.insert(to, line)
-        expect program(tab) == expected and tab.count(in_line(to, ":focus-within")) == 1
+        expect program(tab) == expected
+
+        // A double click's second press moves nothing, but the browser focuses what it lands on.
+        focused = if gesture is :double_arrow { from } else { to }
+        expect tab.count(in_line(focused, ":focus-within")) == 1
       }
     }
   })
@@ -425,7 +429,7 @@ test "she keeps hold of a line while help takes an identical one" {
     tab.press_in(in_line(2, " [aria-label='Move hop']"), "space")
     ask_for_help(ann, id)
     expect becomes_true(15s, () => tab.is_visible("4 of 4 lines"))
-    for key in ["up", "space"] { tab.press(key) }
+    for key in ["up", "up", "space"] { tab.press(key) }
     expect program(tab) == ["hop", "rest", "turn", "hop"]
   })
 }

@@ -128,14 +128,22 @@ spec fn is_marked(program: [Text], verdict: Verdict?, at: Int) -> Bool {
     and program.starts_with(it.program[..at + 1])
 }
 
-// A row keeps its id as it moves, unless it passes an identical line.
-pub data Row { key id: Text, at: Int, line: Text, depth: Int }
+// The id is all that tells a line from an identical one. Clicks, drags and the focus go by it.
+pub data Row { key id: Int, at: Int, line: Text, depth: Int }
 
-pub fn rows(program: [Text]) -> List<Row> {
-  var found = List<Row>(), depth = 0
+// A line that comes in the same order as it did among the `earlier` rows keeps its id.
+pub fn rows(program: [Text], earlier: [Row] = []) -> List<Row> {
+  first_new_id = (earlier.map(row => row.id).max() else 0) + 1
+  var found = List<Row>(), depth = 0, unmatched = earlier[..]
   for at, line in program {
+    var id = first_new_id + at
+    if unmatched.find_where(row => row.line == line) is some(same) {
+      id = unmatched[same].id
+      unmatched = unmatched[same + 1..]
+    }
+
     if closes_block(line) { depth = max(0, depth - 1) }
-    found.push(Row { id: "{copies(program[..at], line)} {line}", at, line, depth })
+    found.push(Row { id, at, line, depth })
     if line.ends_with(":") { depth += 1 }
   }
 

@@ -21,6 +21,15 @@ test "help takes a line that's marked, if she has a copy too many of it" (
   expect limited_to(checked, Pile { stacks, needed: rest.size }, verdict) == rest
 }
 
+test "no two rows share an id, however the program has changed" (was: List<Word>, now: List<Word>) {
+  earlier = rows(texts(was))
+  later = rows(texts(now), earlier: earlier)
+  expect later.map(row => row.line) == texts(now)
+  expect Set.of(later.map(row => row.id)).size == now.size
+  expect later.all(row => earlier.all(it => it.id != row.id or it.line == row.line))
+  expect rows(texts(now), earlier: later) == later
+}
+
 test "blocks are indented, and a stray end does no harm" {
   program: List<Text> = [
     "end", "repeat:", "if wet:", "dry", "Otherwise:", "endure", "End if", "end",

@@ -22,16 +22,26 @@ pub view Workbench(
 ) {
   live lines = limited_to(picked, pile, verdict)
   live hint = if verdict is some(it) { standing_hint(it, @lines) } else { none }
+  var last_rows = List<Row>()
+  live placed = rows(@lines, earlier: @last_rows)
 
-  fn move(from: Int, to: Int) {
-    if not (0 <= from < @lines.size and 0 <= to < @lines.size) { return }
-    var moved = copy @lines
-    moved.insert(to, moved.remove(from))
-    on.change(moved)
+  // Help, or another tab, can change her program too.
+  task remember_rows {
+    restart on @placed
+
+    @last_rows = @placed
   }
 
-  fn put_back(id: Str) {
-    on.change(rows(@lines).filter(row => row.id != id).map(row => row.line))
+  fn rearrange(changed: List<Row>) {
+    @last_rows = changed
+    on.change(changed.map(row => row.line))
+  }
+
+  fn move(from: Int, to: Int) {
+    if not (0 <= from < @placed.size and 0 <= to < @placed.size) { return }
+    var moved = copy @placed
+    moved.insert(to, moved.remove(from))
+    rearrange(moved)
   }
 
   <div class="workbench">
@@ -71,7 +81,7 @@ pub view Workbench(
       </header>
       <div class="sheet">
         <Sortable
-          items={rows(@lines)}
+          items={@placed}
           id={row => row.id}
           name={row => row.line}
           label="Lines in your program"
@@ -84,7 +94,7 @@ pub view Workbench(
               is_last={row.at == @lines.size - 1}
               is_misplaced={@hint is some(:misplaced(at)) and at == row.at}
               on.move={move(row.at, row.at + value)}
-              on.put_back={put_back(row.id)}
+              on.put_back={rearrange(@placed.filter(other => other.id != row.id))}
             />
           }
         </Sortable>
@@ -152,30 +162,22 @@ view StackButton(stack: Stack, left: Int, is_missing: Bool, on.pick) {
 view ProgramRow(row: Row, is_last: Bool, is_misplaced: Bool, on.move: Int, on.put_back) {
   live name = "line {row.at + 1}, {row.line}"
 
-  // Identical lines trade ids as they pass each other, so the focus wouldn't follow by itself.
-  fn move(arrow: Str, step: Int) {
-    on.move(step)
-    Window.focus("{arrow}-{row.at + step}")
-  }
-
   <div class="placed" class.pointed-out={is_misplaced}>
     <span class="line-number">"{row.at + 1}"</span>
     <span class="line" style.padding-inline-start="{min(row.depth, 4) * 2}ch">{row.line}</span>
     <button
-      id="up-{row.at}"
       class="ghost icon small"
       aria-label="Move up {@name}"
       aria-disabled={row.at == 0}
-      on.click={if row.at > 0 { move("up", -1) }}
+      on.click={if row.at > 0 { on.move(-1) }}
     >
       <Icon name={icons.arrow_up}/>
     </button>
     <button
-      id="down-{row.at}"
       class="ghost icon small"
       aria-label="Move down {@name}"
       aria-disabled={is_last}
-      on.click={if not is_last { move("down", 1) }}
+      on.click={if not is_last { on.move(1) }}
     >
       <Icon name={icons.arrow_down}/>
     </button>
