@@ -433,3 +433,32 @@ test "she keeps hold of a line while help takes an identical one" {
     expect program(tab) == ["hop", "rest", "turn", "hop"]
   })
 }
+
+// ## Indentation
+
+// How many levels in each of these lines is drawn.
+fn levels(tab: BrowserTab, list: Str, count: Int) -> List<Int> {
+  List.filled_by(count, at => {
+    style = tab.attribute(css("{list} li:nth-child({at + 1}) .line"), "style") else ""
+    [0, 1, 2, 3, 4].first_where(level => style.replace(" ", "").contains(":{level * 2}ch")) else -1
+  })
+}
+
+test "a closing word ends the indentation even with punctuation, for a learner and in the answer" {
+  play(() => {
+    lines: List<Text> = [
+      "if it is raining:", "take an umbrella", "otherwise, if it is sunny:", "take a hat",
+      each("end if", "End."), "go outside",
+    ]
+    id = published_chain(lines)
+    (tab, answer) = (
+      joined("ann").open_tab("/puzzles/{id}"),
+      signed_in("admin").open_tab("/puzzles/{id}/results"),
+    )
+    pick(tab, lines)
+    expect levels(tab, ".sheet", 6) == [0, 1, 0, 1, 0, 0]
+    tab.click("Check my program")
+    answer.click("Answer")
+    for screen in [tab, answer] { expect levels(screen, ".listing", 6) == [0, 1, 0, 1, 0, 0] }
+  })
+}

@@ -37,6 +37,11 @@ test "blocks are indented, and a stray end does no harm" {
   expect rows(program).map(row => row.depth) == [0, 0, 1, 2, 1, 2, 1, 0]
 }
 
+test "only a whole word ends a block" {
+  program: List<Text> = ["repeat 3 times:", "endure the rain", "elsewhere, hop", "end."]
+  expect rows(program).map(row => row.depth) == [0, 1, 1, 0]
+}
+
 test "a hint stands until the learner has done something about it" {
   misplaced = Verdict { program: ["a", "c", "b"], hint: Hint.misplaced(1) }
   expect standing_hint(misplaced, ["a", "c"]) == Hint.misplaced(1)
