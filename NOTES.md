@@ -35,7 +35,7 @@ The rules:
 - Inside a block, and between blocks, only the constraints decide the order.
 - In the editor, a line that's moved between two lines of a block joins it, and one that's moved away or removed leaves it. One that only goes to the top or the bottom of its own block stays in it. A new line is in no block. A block goes if it's left with one line, or with the same lines as another. "Allow only this order" leaves the blocks as they are.
 - A copy keeps the blocks. A puzzle that was saved before blocks existed has none.
-- A line that ends in a colon indents those below it, until one that begins with "end", "otherwise" or "else". That's only for show, and isn't judged.
+- A line that ends in a colon indents those below it, until one that begins with "end", "otherwise" or "else", in any capitals, with no letter or digit straight after it. Indentation stops at four levels. It's only for show, and isn't judged.
 - A learner is told how many lines the program needs. Each learner gets her own shuffle, which takes no account of the answer.
 - A misplaced line is the first that no correct program could go on with. So a line that begins a block is misplaced if any of the block's lines must wait for an outside line that isn't placed yet.
 - The pointer isn't help, and "unaided" has no limit on tries, though enough pointers give the whole answer away.

@@ -1,4 +1,5 @@
 // The program that a learner is putting together, which is just a list of lines.
+import unicode
 import ../../share/solution { copies }
 import ../../src/feedback { Hint }
 import ../../src/pile { Pile }
@@ -151,8 +152,9 @@ pub fn rows(program: [Text], earlier: [Row] = []) -> List<Row> {
 }
 
 fn closes_block(line: Str) -> Bool {
-  first_word = line.lower_ascii().replace(":", " ").words().list().first().map(word => Text(word))
-  (first_word else "") is "end" | "otherwise" | "else"
+  (first_word, _) =
+    unicode.split_prefix_where(line, it => unicode.is_letter(it) or unicode.is_digit(it))
+  first_word.lower_ascii() is "end" | "otherwise" | "else"
 }
 
 // Returns the verdict's hint for as long as it's true of the program that she's now changing.

@@ -1,4 +1,3 @@
-import unicode
 import ../../share/solution { Word, texts }
 import ../../src/pile { Stack }
 
