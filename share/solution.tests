@@ -107,7 +107,7 @@ pub fn correct_programs(answer: Solution) -> Set<List<Text>> {
   Set.of(correct_orders(answer).map(order => order.map(step => answer.steps[step].text)))
 }
 
-fn permutations(size: Int) -> List<List<Int>> {
+pub fn permutations(size: Int) -> List<List<Int>> {
   if size == 0 { return [[]] }
   permutations(size - 1).flat_map(shorter => {
     List.filled_by(size, at => {
