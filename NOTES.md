@@ -58,7 +58,7 @@ The rules:
 - A former mentor counts like any learner, though she has seen the answers.
 - On a phone, the pile is in two columns, to bring the program closer. A picked line keeps its place there, so picking a line or putting one back never moves another in the pile.
 - A new puzzle is hidden until a mentor publishes it. Published puzzles are numbered from the oldest, and can be done in any order.
-- The sample puzzles can only be added while the club has none.
+- The sample puzzles can only be added while the club has none. Those that it has added stay as they are when a release corrects the samples.
 - Someone who is disabled or becomes a mentor is still listed under the puzzles that she tried. When she tries one of those as a mentor, the decoys that she had removed are still gone.
 - A program that a learner hasn't checked yet is kept on her device, unless it's only practice.
 - Signing out erases that, and a mentor's unsaved puzzle, from the device.

@@ -19,8 +19,8 @@ fn tea() -> (Puzzle, Solution) {
     step("fill the kettle with water"),
     step("boil the kettle", after: [0]),
     step("put a tea bag in the cup"),
-    step("pour the water into the cup", after: [1, 2]),
-    step("take the tea bag out", after: [3]),
+    step("pour the water into the cup", after: [1]),
+    step("take the tea bag out", after: [2, 3]),
   ]
 
   (
@@ -30,8 +30,7 @@ fn tea() -> (Puzzle, Solution) {
 }
 
 fn square() -> (Puzzle, Solution) {
-  task =
-    "Make the turtle draw a square, and then lift its pen. It only draws while its pen is down."
+  task = "Make the turtle draw a square, and then lift its pen. It only draws while its pen is down, and the pen goes down just once."
   steps = [
     step("put the pen down"),
     step("repeat 4 times:", after: [0]),
@@ -104,7 +103,7 @@ fn guessing() -> (Puzzle, Solution) {
 }
 
 fn chores() -> (Puzzle, Solution) {
-  task = "Water every plant from a full can, and feed every fish. Do the two jobs in either order, and then go out to play."
+  task = "Water every plant, and feed every fish. The can is filled just once, and starts out empty. Do the two jobs in either order, and then go out to play."
   steps = [
     step("fill the can"),
     step("for each plant:", after: [0]),
