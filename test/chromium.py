@@ -92,6 +92,19 @@ class Tab:
         self.call("Page.reload")
         self.wait_for("!window.isOld")
 
+    def duplicate(self):
+        """Opens this tab's address in a tab that starts with a copy of its session storage."""
+        self.run("void window.open(location.href)")
+        copies = lambda: [it for it in self.browser.call("Target.getTargets")["targetInfos"] if it.get("openerId") == self.target]
+        wait_until(copies, "the copy opens")
+        return Tab(self.browser, copies()[0]["targetId"])
+
+    def crash(self):
+        """Ends the page with no warning, as a phone does when it discards a tab."""
+        self.browser.send("Page.crash", self.session)
+        while self.browser.receive().get("method") != "Inspector.targetCrashed":
+            pass
+
     def close(self):
         self.browser.call("Target.closeTarget", targetId=self.target)
 

@@ -11,6 +11,7 @@ import chromium
 
 NAME = "club.test"
 SITE = f"http://{NAME}:{os.environ['PORT']}"
+NEW_PUZZLE = f"{SITE}/puzzles/new"
 TOAST = {"Title": "Make toast", "Line 1": "slice the bread"}
 OTHER = {"Title": "Other", "What should the program do?": "Hop.", "Line 1": "a", "Line 2": "b", "Line 3": "c"}
 
@@ -48,27 +49,67 @@ def check_has(tab, fields):
     assert shown == fields, shown
 
 
-def cancel(tab):
+def cancel(tab, _fields=None):
     leave_by(tab, "Cancel")
+    tab.close()
 
 
-def save_another(tab):
-    write(tab, OTHER)
+def save(tab, fields):
+    write(tab, fields)
     leave_by(tab, "Save")
+    tab.close()
 
 
-def check_kept_through(browser, ending):
-    first = browser.open_tab(f"{SITE}/puzzles/new")
+def reload_and_cancel(tab, fields):
+    write(tab, fields)
+    tab.reload()
+    check_has(tab, fields)
+    cancel(tab)
+
+
+def check_kept_through(browser, address, is_duplicate, ending, other_fields):
+    print(address, "duplicated" if is_duplicate else "opened", ending.__name__)
+    first = browser.open_tab(address)
     write(first, TOAST)
-    ending(browser.open_tab(f"{SITE}/puzzles/new"))
+    ending(first.duplicate() if is_duplicate else browser.open_tab(address), other_fields)
     check_has(first, TOAST)
     first.reload()
     check_has(first, TOAST)
     cancel(first)
 
 
+def check_outlasts_its_tab(browser, address):
+    """That goes for a second tab's puzzle too, which mustn't need a second tab to be found."""
+    first = browser.open_tab(address)
+    first.find("Title")
+    second = browser.open_tab(address)
+    write(second, TOAST)
+    cancel(first)
+    second.click("Puzzles")
+    second.find("New puzzle")
+    second.run("history.back()")
+    check_has(second, TOAST)
+    second.close()
+    settle()
+    third = browser.open_tab(address)
+    check_has(third, TOAST)
+    cancel(third)
+
+
+def saved_puzzle(browser):
+    tab = browser.open_tab(NEW_PUZZLE)
+    write(tab, OTHER)
+    leave_by(tab, "Save")
+    return tab.run("location.href").replace("/results", "/edit")
+
+
 os.environ |= {"HOSTS": NAME, "STET_BEHIND_PROXY": "none"}
 with built_server.running(), chromium.running(NAME) as browser:
     sign_in(browser)
-    for ending in [cancel, save_another]:
-        check_kept_through(browser, ending)
+    edit_puzzle = saved_puzzle(browser)
+    for is_duplicate in [False, True]:
+        for ending in [cancel, save, reload_and_cancel]:
+            clue = {"Clue": f"{is_duplicate} {ending.__name__}"}
+            check_kept_through(browser, NEW_PUZZLE, is_duplicate, ending, OTHER)
+            check_kept_through(browser, edit_puzzle, is_duplicate, ending, clue)
+    check_outlasts_its_tab(browser, NEW_PUZZLE)
