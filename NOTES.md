@@ -25,6 +25,7 @@ The rules:
 12. A learner doesn't see a clue until she has asked for it after a wrong try, or has solved the puzzle.
 13. Help never takes away a line above the one that's marked. Which copy leaves her program depends only on what she can already see.
 14. Whatever a learner does to a line of her program happens to that line alone, even if another is identical.
+15. A mentor's unsaved puzzle is never erased without her say, because of a Save or a Cancel in another tab.
 
 ## Other rules
 - A puzzle has 2 to 16 needed lines and up to 8 decoys. A line has up to 120 characters.
@@ -61,7 +62,8 @@ The rules:
 - The sample puzzles can only be added while the club has none. Those that it has added stay as they are when a release corrects the samples.
 - Someone who is disabled or becomes a mentor is still listed under the puzzles that she tried. When she tries one of those as a mentor, the decoys that she had removed are still gone.
 - A program that a learner hasn't checked yet is kept on her device, unless it's only practice.
-- Signing out erases that, and a mentor's unsaved puzzle, from the device.
+- Each tab of the editor has its own unsaved puzzle, and lists the other tabs'. "Continue here" moves one of those to this tab, and "Discard" erases it. One whose tab has left the editor comes back when she next opens it.
+- Signing out erases a program that hasn't been checked, and a mentor's unsaved puzzle, from the device.
 - Hiding a puzzle keeps its results, and publishing it again brings back each learner's progress.
 - Mistakes are ranked by how many learners made them, and then by how often. Each wrong try that's kept counts for the one mistake that was pointed out.
 - A misplaced line that's needed interrupts a block if the lines above have begun that block and not finished it, and it has no such line left. Mentors then read "Put X inside the block Y", where Y is the first line, in the mentor's order, of the innermost such block. With identical lines, that has to be so, with the same words for Y, whichever way the lines above are read.

@@ -133,6 +133,24 @@ test "an unsaved puzzle doesn't stay on the computer after the mentor signs out"
   })
 }
 
+// test/two_tabs.py does this over plain http.
+test "a Cancel or a Save in a second tab leaves the first tab's puzzle alone" {
+  play(() => {
+    admin = signed_in("admin")
+    first = admin.open_tab("/puzzles/new")
+    first.type("Title", "Make toast")
+    wait(5s)
+    second = admin.open_tab("/puzzles/new")
+    expect second.value("Title") == "" and second.count("Continue here") == 1
+    write_tea(second)
+    second.click(each("Cancel", "Save"))
+    wait(5s)
+    expect first.value("Title") == "Make toast"
+    first.reload()
+    expect first.value("Title") == "Make toast"
+  })
+}
+
 test "the editor copes with 16 lines that can go in very many orders" {
   play(() => {
     lines = List.filled_by(16, id => ProgramLine { id, text: if id < 14 { "hop" } else { "skip" } })

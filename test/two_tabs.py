@@ -13,12 +13,12 @@ NAME = "club.test"
 SITE = f"http://{NAME}:{os.environ['PORT']}"
 NEW_PUZZLE = f"{SITE}/puzzles/new"
 TOAST = {"Title": "Make toast", "Line 1": "slice the bread"}
-OTHER = {"Title": "Other", "What should the program do?": "Hop.", "Line 1": "a", "Line 2": "b", "Line 3": "c"}
+OTHER = {"Title": "Other", "What should the program do?": "Hop.", "Line 1": "a", "Line 2": "b", "Line 3": "hop twice"}
 
 
 def settle():
-    """Gives the tabs time to store what was typed, and to hear from each other."""
-    time.sleep(0.5)
+    """Gives the tabs time to hear from each other."""
+    time.sleep(0.2)
 
 
 def sign_in(browser):
@@ -33,7 +33,7 @@ def sign_in(browser):
 def write(tab, fields):
     for label, text in fields.items():
         tab.type(label, text)
-    settle()
+    tab.wait_for(f"JSON.stringify(localStorage).includes('{text}')")
 
 
 def leave_by(tab, button):
@@ -45,8 +45,7 @@ def leave_by(tab, button):
 def check_has(tab, fields):
     tab.find("Title")
     settle()
-    shown = {label: tab.value(label) for label in fields}
-    assert shown == fields, shown
+    chromium.wait_until(lambda: {label: tab.value(label) for label in fields} == fields, f"it has {fields}")
 
 
 def cancel(tab, _fields=None):
@@ -96,6 +95,25 @@ def check_outlasts_its_tab(browser, address):
     cancel(third)
 
 
+def check_can_be_taken_over(browser):
+    """A tab that crashed can't be told from a live one, so she has to ask for either's puzzle."""
+    first = browser.open_tab(NEW_PUZZLE)
+    write(first, TOAST)
+    second = browser.open_tab(NEW_PUZZLE)
+    check_has(second, {"Title": ""})
+    second.wait_for("document.body.innerText.includes('“Make toast” is unsaved in another tab')")
+    second.click("Continue here")
+    check_has(second, TOAST)
+    reload_and_cancel(first, OTHER)
+    check_has(second, TOAST)
+
+    second.crash()
+    third = browser.open_tab(NEW_PUZZLE)
+    third.click("Continue here")
+    check_has(third, TOAST)
+    cancel(third)
+
+
 def saved_puzzle(browser):
     tab = browser.open_tab(NEW_PUZZLE)
     write(tab, OTHER)
@@ -113,3 +131,4 @@ with built_server.running(), chromium.running(NAME) as browser:
             check_kept_through(browser, NEW_PUZZLE, is_duplicate, ending, OTHER)
             check_kept_through(browser, edit_puzzle, is_duplicate, ending, clue)
     check_outlasts_its_tab(browser, NEW_PUZZLE)
+    check_can_be_taken_over(browser)

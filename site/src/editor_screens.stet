@@ -7,6 +7,7 @@ import ../../src/puzzles
 import ./accepted_orders { AcceptedOrders }
 import ./layout { Field, Shell }
 import ./line_editor { add_line, DecoyEditor, LineEditor }
+import ./own_draft { OtherDrafts, own_draft }
 import ./parts { BackLink }
 import ../../src/results
 
@@ -16,6 +17,8 @@ view NewPuzzleScreen() at "/puzzles/new" in Shell {
   var draft = Draft<PuzzleForm>.blank().preset((edit blank) => {
     for id in 0..3 { add_line(edit blank, id) }
   })
+
+  live own = own_draft("new puzzle")
 
   <title>"New puzzle"</title>
   <BackLink href="/">"All puzzles"</BackLink>
@@ -33,7 +36,8 @@ view NewPuzzleScreen() at "/puzzles/new" in Shell {
     }
   >
     <PuzzleFields draft={edit @draft} is_locked={false}/>
-    <drafts.Autosave name="new puzzle"/>
+    <drafts.Autosave name={@own.name}/>
+    <OtherDrafts own={@own}/>
     <footer>
       <button class="primary">"Save"</button>
       <button
@@ -52,6 +56,7 @@ view NewPuzzleScreen() at "/puzzles/new" in Shell {
 view EditPuzzleScreen(id: Text) at "/puzzles/{id}/edit" in Shell {
   live puzzle = await Server.puzzles.get(id)
   var draft = Draft.of(@puzzle.form)
+  live own = own_draft("puzzle {id}")
 
   <title>"Edit {@puzzle.form.title}"</title>
   <BackLink href="/puzzles/{id}/results">{@puzzle.form.title}</BackLink>
@@ -75,7 +80,8 @@ view EditPuzzleScreen(id: Text) at "/puzzles/{id}/edit" in Shell {
           and @draft.decoys.value() == @puzzle.form.decoys
       }
     />
-    <drafts.Autosave name="puzzle {id}"/>
+    <drafts.Autosave name={@own.name}/>
+    <OtherDrafts own={@own}/>
     <footer>
       <button class="primary">"Save"</button>
       <button

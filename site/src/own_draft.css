@@ -1,0 +1,1 @@
+span { overflow-wrap: anywhere }
