@@ -61,6 +61,16 @@ pub const clap_and_loop = numbered(
   decoys: ["clap"],
 )
 
+// One clap follows the hop and the other the jump, so either of those can come first.
+pub const two_claps = Solution {
+  steps: [
+    Step { text: "hop" },
+    Step { text: "clap", after: [0] },
+    Step { text: "jump" },
+    Step { text: "clap", after: [2] },
+  ],
+}
+
 // Generated puzzles have only three texts, so that identical lines are common.
 pub type Word = a | b | c
 pub data Sketch { word: Word, links: u8, block_ends: u8 }

@@ -7,8 +7,11 @@ import ../share/solution { lines_at, Solution, Step, two_loops }
 import ./account { joined, signed_in }
 import ./main { play }
 import ./people { invited }
-import ./practice { ask_for_help, check_each, correct, salted }
-import ./puzzles { published }
+import ./practice
+import ./puzzles
+import ./support/club {
+  ask_for_clue, ask_for_help, board_of, check_each, correct, published, salted,
+}
 
 // This fails if a user can see or change what's another's, or use what's only for staff. It finds
 // each export by itself. What the app is meant to share is listed here.
@@ -42,7 +45,7 @@ test "a learner can't tell that a hidden puzzle exists" with scenarios {
   two_worlds.run(play, worlds => {
     (id, admin, ann) = (published(with_clue("Water first.")), signed_in("admin"), joined("ann"))
     check_each(ann, id, [salted])
-    ann.send(Server.practice.show_clue(id))
+    ask_for_clue(ann, id)
     _ = worlds.secretly(owner: admin, outsiders: [ann, anonymous()], () => {
       admin.post_call(Server.puzzles.add(with_clue("Pour last.")))
     })
@@ -71,7 +74,7 @@ fn compare(
       () => admin.post_call(Server.puzzles.update(id, Edit.of(tea_form(), other))),
     )
     scene(ann, id)
-    ann.send(Server.practice.show_clue(id))
+    ask_for_clue(ann, id)
   }, except: except)
 }
 
@@ -137,7 +140,7 @@ test "a learner can't tell that there are blocks until a check's outcome differs
   compare(two_loops, Solution { ..two_loops, blocks: [] }, tries_and_help, (ann, id) => {
     for numbers in [[1, 2, 4, 5, 3], [1, 5, 2, 3, 4, 6], [4, 5, 6, 1, 2, 3]] {
       check_each(ann, id, [lines_at(two_loops, numbers)])
-      _ = ann.send(Server.practice.board(id))
+      _ = board_of(ann, id)
       expect ask_for_help(ann, id) fails _
     }
   })
@@ -151,7 +154,7 @@ test "a learner can't tell what another has tried, or whether she had help" with
     _ = worlds.secretly(owner: ann, outsiders: [bo, anonymous()], () => {
       check_each(ann, id, [salted])
       ask_for_help(ann, id)
-      ann.send(Server.practice.show_clue(id))
+      ask_for_clue(ann, id)
       ann.post_call(Server.practice.check(id, correct))
     })
   })
@@ -183,7 +186,7 @@ fn compare_clues(
 test "a learner can't tell whether there's a clue before her first try" with scenarios {
   set_time_limit(5m)
   compare_clues("Water first.", "", ["POST /_calls/practice/check"], (ann, id) => {
-    expect ann.send(Server.practice.show_clue(id)) fails _
+    expect ask_for_clue(ann, id) fails _
   })
 }
 

@@ -7,10 +7,10 @@ import ../share/solution { cinema, clap_and_loop, counting, lines_at, Solution, 
 import ./account { joined, signed_in }
 import ./feedback { Hint }
 import ./main { play }
-import ./practice { ask_for_help, check_each }
-import ./puzzles { published }
+import ./puzzles
 import ./results
-import ./solving { pick }
+import ./support/club { ask_for_help, board_of, check_each, published }
+import ./support/screens { pick }
 
 with scenarios, test_tabs
 
@@ -54,7 +54,7 @@ test "a pointer doesn't pass over a dead end" {
   play(() => {
     (id, ann) = (published_answer(counting), joined("ann"))
     check_each(ann, id, [lines_at(counting, [2, 1, 3, 4])])
-    expect ann.send(Server.practice.board(id)).latest?.hint == Hint.misplaced(0)
+    expect board_of(ann, id).latest?.hint == Hint.misplaced(0)
     expect mistakes_at(id) == ["Placed for each name: before set count to 0"]
   })
 }
@@ -80,14 +80,14 @@ test "help leaves a copy for the block, and one for outside it" {
   play(() => {
     (id, ann) = (published_answer(clap_and_loop), joined("ann"))
     check_each(ann, id, [["repeat 2 times:", "clap", "clap", "end repeat"]])
-    expect ann.send(Server.practice.board(id)).latest?.hint == Hint.misplaced(2)
+    expect board_of(ann, id).latest?.hint == Hint.misplaced(2)
     expect mistakes_at(id) == ["Put clap inside the block repeat 2 times:"]
 
     ask_for_help(ann, id)
-    stacks = ann.send(Server.practice.board(id)).pile.stacks
+    stacks = board_of(ann, id).pile.stacks
     expect stacks.first_where(stack => stack.line == "clap")?.copies == 2
     check_each(ann, id, [["repeat 2 times:", "clap", "end repeat", "clap"]])
-    expect ann.send(Server.practice.board(id)).standing is :helped
+    expect board_of(ann, id).standing is :helped
   })
 }
 

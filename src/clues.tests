@@ -8,11 +8,12 @@ import ../share/solution { Solution, Step }
 import ./access { ClueOffer }
 import ./account { joined, sign_in_by_form, signed_in }
 import ./main { play }
-import ./practice { ask_for_help, Board, check_each }
+import ./practice { Board }
 import ./progress { Standing }
-import ./puzzles { published }
+import ./puzzles
 import ./results
-import ./solving { pick }
+import ./support/club { ask_for_clue, ask_for_help, board_of, check_each, published, saved_form }
+import ./support/screens { marked_numbers, pick, program, table_column }
 
 with scenarios, test_tabs
 
@@ -32,17 +33,11 @@ fn kettle_form(clue: Clue = first_clue) -> PuzzleForm {
   PuzzleForm.of("Kettle", "Pour some hot water.", answer, clue: clue)
 }
 
-fn saved_form(id: Str) -> PuzzleForm { signed_in("admin").send(Server.puzzles.get(id)).form }
-
 fn change_clue(id: Str, clue: Clue) {
   shown = saved_form(id)
   change = Edit.of(shown, PuzzleForm { ..shown, clue })
   expect signed_in("admin").send(Server.puzzles.update(id, change)) == saved_form(id)
 }
-
-fn board_of(learner: TestClient, id: Str) -> Board { learner.send(Server.practice.board(id)) }
-
-fn ask_for_clue(learner: TestClient, id: Str) { learner.send(Server.practice.show_clue(id)) }
 
 // A new learner, who has had one wrong try.
 fn stuck(name: Str, id: Str) -> TestClient {
@@ -256,10 +251,10 @@ test "a program gets the same verdict with no clue, with one, and once it's show
     }
 
     programs.retain(it => Set.of(it).size == it.size and it != in_order)
-    for program in programs + [in_order] {
-      check_each(bo, plain_id, [program])
+    for tried in programs + [in_order] {
+      check_each(bo, plain_id, [tried])
       for learner in [ann, bo] {
-        check_each(learner, id, [program])
+        check_each(learner, id, [tried])
         expect board_of(learner, id).latest == board_of(bo, plain_id).latest
       }
     }
@@ -274,7 +269,7 @@ test "a learner asks for the clue after a wrong try, and can still have a decoy 
     expect shows_neither(tab)
     pick(tab, boiled_early)
     tab.click("Check my program")
-    expect tab.texts(css(".pointed-out .line-number")) == ["1"] and shows_only_button(tab)
+    expect marked_numbers(tab) == ["1"] and shows_only_button(tab)
 
     tab.click("Show the clue")
     expect tab.has_text(css("dialog"), "the puzzle will count as solved with help.")
@@ -283,8 +278,8 @@ test "a learner asks for the clue after a wrong try, and can still have a decoy 
     tab.click("Show the clue")
     tab.click("Show it")
     expect shows_only(tab, first_clue) and tab.is_focused(css(".clue"))
-    expect tab.is_visible("1 try") and tab.texts(css(".placed .line")) == boiled_early
-    expect tab.texts(css(".pointed-out .line-number")) == ["1"] and tab.count(css(".tile")) == 4
+    expect tab.is_visible("1 try") and program(tab) == boiled_early
+    expect marked_numbers(tab) == ["1"] and tab.count(css(".tile")) == 4
 
     tab.click("Remove a decoy")
     expect tab.texts(css(".removed .line")) == ["freeze the water"] and tab.is_visible("1 try")
@@ -304,7 +299,7 @@ test "asking keeps a program that she hasn't checked, whatever the network does"
     tab.set_network(each(:lost_request(1), :lost_reply(1), :repeat(5s)))
     tab.click("Show it")
     wait(45s)
-    expect shows_only(tab, first_clue) and tab.texts(css(".placed .line")) == in_order
+    expect shows_only(tab, first_clue) and program(tab) == in_order
     tab.click("Check my program")
     expect tab.is_visible("It took 2 tries, with the clue shown.")
   })
@@ -411,10 +406,10 @@ test "mentors see who asked for the clue, and after which try" {
 
     tab = signed_in("admin").open_tab("/puzzles/{id}/results")
     expect tab.texts(css(".figures dd")) == ["1", "2", "0", "0"]
-    expect tab.texts(css("tbody tr > :nth-child(1)")) == ["cy", "ann", "bo"]
-    expect tab.texts(css("tbody tr > :nth-child(4)")) == ["0", "1 + clue", "Clue"]
+    expect table_column(tab, 1) == ["cy", "ann", "bo"]
+    expect table_column(tab, 4) == ["0", "1 + clue", "Clue"]
     tab.click("Help used")
-    expect tab.texts(css("tbody tr > :nth-child(4)"))[1] == "Clue"
+    expect table_column(tab, 4)[1] == "Clue"
     tab.click("See bo's tries")
     expect tab.texts(css(".attempt p")) == [
       "Placed boil the water before fill the kettle",

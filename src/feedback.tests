@@ -1,6 +1,6 @@
 import ../share/solution {
   cinema, clap_and_loop, correct_orders, two_loops, correct_programs, counting, lines_at, numbered,
-  Sketch, sketched, Step, tea, texts, Word,
+  Sketch, sketched, Step, tea, texts, two_claps, Word,
 }
 
 test "a correct program has no mistake, even in an order that the mentor didn't write" {
@@ -44,16 +44,6 @@ test "a line isn't said to wait for a copy that's already above it" {
 
   expect find_mistake(Solution { steps }, ["hop", "clap", "stand", "hop"])
     == Mistake.too_early(1, "stand")
-}
-
-// One clap follows the hop and the other the jump, so either of those can come first.
-pub const two_claps = Solution {
-  steps: [
-    Step { text: "hop" },
-    Step { text: "clap", after: [0] },
-    Step { text: "jump" },
-    Step { text: "clap", after: [2] },
-  ],
 }
 
 test "no line is named if either of two would do" {

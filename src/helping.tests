@@ -1,13 +1,10 @@
 // What a removed decoy does to the program on a learner's screen.
 import test_tabs { BrowserTab, css }
 import server/scenarios
-import ../share/puzzle_form { PuzzleForm }
 import ./account { joined, signed_in }
 import ./main { play }
-import ./practice { check_each }
-import ./puzzles { published }
-import ./samples
-import ./solving { pick, program, published_chain }
+import ./support/club { check_each, published_chain, published_sample }
+import ./support/screens { marked_numbers, pick, program }
 
 with scenarios, test_tabs
 
@@ -15,16 +12,9 @@ const step = "step forward"
 const to_the_gem: List<Text> = [step, step, "turn left", step, step, "pick up the gem"]
 const too_far: List<Text> = [step, step, step, "turn left", step, step, "pick up the gem"]
 
-fn published_gem() -> Text {
-  (puzzle, answer) = copy samples.all()[3]
-  published(PuzzleForm.of(puzzle.title, puzzle.task, answer))
-}
-
 fn published_kettle() -> Text {
   published_chain(["fill", "boil", "pour"], decoy_texts: ["pour"])
 }
-
-fn marked_numbers(tab: BrowserTab) -> List<Text> { tab.texts(css(".pointed-out .line-number")) }
 
 fn take_help(tab: BrowserTab) {
   tab.click("Remove a decoy")
@@ -33,7 +23,7 @@ fn take_help(tab: BrowserTab) {
 
 test "help takes the step too many, and leaves a correct walk to the gem" {
   play(() => {
-    (id, ann) = (published_gem(), joined("ann"))
+    (id, ann) = (published_sample("Fetch the gem"), joined("ann"))
     tab = ann.open_tab("/puzzles/{id}")
     pick(tab, too_far)
     tab.click("Check my program")
@@ -101,7 +91,7 @@ test "help goes by the mark on her screen, if she has changed her program since 
 
 test "a later try on another device doesn't change which line help took" {
   play(() => {
-    (id, ann) = (published_gem(), joined("ann"))
+    (id, ann) = (published_sample("Fetch the gem"), joined("ann"))
     check_each(ann, id, [too_far])
     tab = ann.open_tab("/puzzles/{id}")
     tab.click("Pick turn right")
@@ -115,7 +105,7 @@ test "a later try on another device doesn't change which line help took" {
 
 test "a program that only help has changed gives way to a later try on another device" {
   play(() => {
-    (id, ann) = (published_gem(), joined("ann"))
+    (id, ann) = (published_sample("Fetch the gem"), joined("ann"))
     check_each(ann, id, [too_far])
     tab = ann.open_tab("/puzzles/{id}")
     take_help(tab)

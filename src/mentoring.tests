@@ -3,20 +3,17 @@ import calls { Edit }
 import test_tabs { BrowserTab, css }
 import server/scenarios { becomes_true, wait }
 import ../share/puzzle_form { PuzzleForm, tea_form }
+import ../share/solution { two_claps }
 import ./account { joined, signed_in }
-import ./feedback { two_claps }
 import ./main { play }
-import ./practice { ask_for_help, check_each, correct, poured_early, salted }
-import ./puzzles { published }
-import ./results { busy_club }
-import ./solving { pick, published_chain }
+import ./practice
+import ./puzzles
+import ./support/club {
+  ask_for_help, busy_club, check_each, correct, poured_early, published, published_chain, salted,
+}
+import ./support/screens { pick, pointed_out, program, table_column }
 
 with scenarios, test_tabs
-
-// Counts from 1, as CSS does.
-fn table_column(tab: BrowserTab, number: Int) -> List<Text> {
-  tab.texts(css("tbody tr > :nth-child({number})"))
-}
 
 test "the list counts each puzzle's results" {
   play(() => {
@@ -180,12 +177,12 @@ test "however a puzzle changes, a mentor who is trying it is told what's true no
       _ = admin.send(Server.puzzles.update(id, Edit.of(shown, revised(revision))))
       wait(5s)
       if not tab.is_disabled("Check my program") { tab.click("Check my program") }
-      program = tab.texts(css(".placed .line"))
-      pointed_out = tab.texts(css(".pointed-out .line"))
-      match admin.send(Server.practice.try_out(id, program)).hint {
-        none => expect pointed_out.is_empty() and tab.is_visible("That order works!")
-        some(:misplaced(at)) => expect pointed_out == [program[at]]
-        some(:missing(line)) => expect pointed_out == [line]
+      lines = program(tab)
+      marked = pointed_out(tab)
+      match admin.send(Server.practice.try_out(id, lines)).hint {
+        none => expect marked.is_empty() and tab.is_visible("That order works!")
+        some(:misplaced(at)) => expect marked == [lines[at]]
+        some(:missing(line)) => expect marked == [line]
       }
     }
   })

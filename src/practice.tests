@@ -1,24 +1,14 @@
 import calls { Edit, Seen }
 import tasks
 import test_tabs { open_tab }
-import server/scenarios { TestClient, anonymous, kill, start }
+import server/scenarios { anonymous, kill, start }
 import ../share/puzzle_form { PuzzleForm, tea_form }
 import ./account { join_by_form, joined, signed_in }
 import ./main { play }
-import ./puzzles { published }
-
-// Programs for the puzzle about tea.
-pub const correct: List<Text> = ["bag in cup", "fill kettle", "boil kettle", "pour"]
-pub const poured_early: List<Text> = ["bag in cup", "fill kettle", "pour", "boil kettle"]
-pub const salted: List<Text> = ["bag in cup", "add salt", "fill kettle", "boil kettle", "pour"]
-
-pub fn check_each(learner: TestClient, id: Str, programs: [List<Text>]) {
-  for program in programs { learner.send(Server.practice.check(id, program)) }
+import ./puzzles
+import ./support/club {
+  ask_for_help, board_of, check_each, correct, poured_early, published, salted,
 }
-
-pub fn ask_for_help(learner: TestClient, id: Str) { learner.send(Server.practice.remove_decoy(id)) }
-
-fn board_of(learner: TestClient, id: Str) -> Board { learner.send(Server.practice.board(id)) }
 
 test "a learner joins a club that has no puzzles, and signs out" with scenarios, test_tabs {
   play(() => {

@@ -4,14 +4,7 @@ import ./account { joined, signed_in }
 import ./main { play }
 import ./people { invited }
 import ./practice
-
-// Has the admin add and publish a puzzle, and returns its id.
-pub fn published(form: PuzzleForm = tea_form()) -> Text {
-  admin = signed_in("admin")
-  id = admin.send(Server.puzzles.add(form))
-  admin.send(Server.puzzles.set_published(id, true))
-  id
-}
+import ./support/club { published }
 
 fn titles(learner: TestClient) -> List<Text> {
   learner.send(Server.practice.list()).map(card => card.title)

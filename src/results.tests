@@ -2,23 +2,7 @@ import server/scenarios { anonymous }
 import ./account { joined, signed_in }
 import ./main { play }
 import ./people { invited }
-import ./practice { ask_for_help, check_each, correct, poured_early, salted }
-import ./puzzles { published }
-
-// Publishes two puzzles, and returns the first one's id. On that one, Ann and Eve are unaided, Bo
-// had help, Cy is stuck, and Di hasn't started. Di has solved the other.
-pub fn busy_club() -> Text {
-  (id, other_id) = (published(), published())
-  check_each(joined("ann"), id, [poured_early, correct])
-  bo = joined("bo")
-  check_each(bo, id, [salted])
-  ask_for_help(bo, id)
-  check_each(bo, id, [poured_early, correct])
-  check_each(joined("cy"), id, [["freeze"], poured_early, ["bag in cup", "freeze"], ["pour"]])
-  check_each(joined("di"), other_id, [correct])
-  check_each(joined("eve"), id, [correct])
-  id
-}
+import ./support/club { busy_club, check_each, correct, published, salted }
 
 test "a mentor sees who solved each puzzle unaided" with scenarios {
   play(() => {

@@ -2,22 +2,16 @@
 import random
 import test_tabs { BoundingBox, BrowserTab, css }
 import server/scenarios { becomes_true, wait }
-import ../share/puzzle_form { DecoyLine, ProgramLine, PuzzleForm, tea_form }
 import ./account { joined, sign_in_by_form, signed_in }
 import ./main { play }
-import ./practice { ask_for_help, check_each, correct, poured_early, salted }
-import ./puzzles { published }
-import ./samples
+import ./puzzles
+import ./support/club {
+  ask_for_help, check_each, correct, poured_early, published, published_chain, published_sample,
+  salted,
+}
+import ./support/screens { carry, pick, pointed_out, program }
 
 with scenarios, test_tabs
-
-pub fn pick(tab: BrowserTab, lines: [Text]) {
-  for line in lines { tab.click("Pick {line}") }
-}
-
-pub fn program(tab: BrowserTab) -> List<Text> { tab.texts(css(".placed .line")) }
-
-fn pointed_out(tab: BrowserTab) -> List<Text> { tab.texts(css(".pointed-out .line")) }
 
 test "a learner follows the pointers, and solves a puzzle unaided" {
   play(() => {
@@ -61,8 +55,7 @@ test "a line can be moved several places by its handle" {
   play(() => {
     tab = joined("ann").open_tab("/puzzles/{published()}")
     pick(tab, ["pour", "fill kettle", "boil kettle"])
-    tab.press_in("Move pour", "space")
-    for key in ["down", "down", "space"] { tab.press(key) }
+    carry(tab, "Move pour", 2)
     expect program(tab) == ["fill kettle", "boil kettle", "pour"]
   })
 }
@@ -247,16 +240,6 @@ test "a change that's made while a check is on its way is kept" {
   })
 }
 
-// Publishes a puzzle that needs these lines in this order.
-pub fn published_chain(texts: [Text], decoy_texts: [Text] = []) -> Text {
-  lines = List.filled_by(texts.size, id => {
-    ProgramLine { id, text: texts[id], after: if id == 0 { [] } else { [id - 1] } }
-  })
-
-  decoys = List.filled_by(decoy_texts.size, id => DecoyLine { id, text: decoy_texts[id] })
-  published(PuzzleForm { ..tea_form(), lines, decoys })
-}
-
 test "the keyboard moves a line on past an identical one" {
   play(() => {
     tab = joined("ann").open_tab("/puzzles/{published_chain(["hop", "rest", "hop"])}")
@@ -294,9 +277,7 @@ test "help that takes a spare copy doesn't call the needed line a decoy" {
 
 test "on a phone, the program starts on the screen below nine lines" {
   play(() => {
-    (puzzle, answer) = copy samples.all()[6]
-    tab = joined("ann")
-      .open_tab("/puzzles/{published(PuzzleForm.of(puzzle.title, puzzle.task, answer))}")
+    tab = joined("ann").open_tab("/puzzles/{published_sample("Morning chores")}")
     tab.resize(375, 667)
     pick(tab, ["fill the can"])
     first_row = tab.bounding_box(css(".placed"))
@@ -355,16 +336,6 @@ type Gesture = put_back | double_put_back | arrow | double_arrow | handle
 // The CSS for a line's row, or for something in it.
 fn in_line(at: Int, selector: Str = "") -> Text { css(".sheet li:nth-child({at + 1}){selector}") }
 
-// Carries the line whose handle has the focus, by the keys.
-fn carry(tab: BrowserTab, places: Int) {
-  tab.press("space")
-  for _ in 0..places.abs() {
-    tab.press(if places < 0 { "up" } else { "down" })
-  }
-
-  tab.press("space")
-}
-
 test "whatever she does to a line happens to it alone, and the focus stays with it" {
   set_time_limit(3m)
   play(() => {
@@ -387,10 +358,7 @@ test "whatever she does to a line happens to it alone, and the focus stays with 
         :double_put_back => tab.double_click("Put back {name}")
         :arrow => tab.press_in("{arrow} {name}", "enter")
         :double_arrow => tab.double_click("{arrow} {name}")
-        :handle => {
-          tab.focus(in_line(from, " [aria-label='Move {line}']"))
-          carry(tab, other - from)
-        }
+        :handle => carry(tab, in_line(from, " [aria-label='Move {line}']"), other - from)
       }
 
       wait(1s)
@@ -414,8 +382,8 @@ test "whatever she does to a line happens to it alone, and the focus stays with 
 test "the keys go on moving the line that she dropped, past an identical one" {
   play(() => {
     tab = picked_at_chain(["hop", "hop", "turn", "rest"])
-    tab.focus(in_line(0, " [aria-label='Move hop']"))
-    for places in [2, 1] { carry(tab, places) }
+    carry(tab, in_line(0, " [aria-label='Move hop']"), 2)
+    carry(tab, css(":focus"), 1)
     expect program(tab) == ["hop", "turn", "rest", "hop"]
   })
 }

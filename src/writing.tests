@@ -5,16 +5,17 @@ import server/scenarios { wait }
 import ../share/puzzle_form { loops_form, loops_marked, ProgramLine, PuzzleForm, tea_form }
 import ./account { joined, sign_in_by_form, signed_in }
 import ./main { play }
-import ./practice { check_each, salted }
-import ./puzzles { published }
+import ./puzzles
 import ./results
+import ./support/club { check_each, published, salted, saved_form }
+import ./support/screens { carry }
 
 with scenarios, test_tabs
 
 fn only_puzzle() -> PuzzleForm {
-  admin = signed_in("admin")
-  [summary] = admin.send(Server.results.overview()) else panic("there should be one puzzle")
-  admin.send(Server.puzzles.get(summary.id)).form
+  [summary] =
+    signed_in("admin").send(Server.results.overview()) else panic("there should be one puzzle")
+  saved_form(summary.id)
 }
 
 fn write_tea(tab: BrowserTab) {
@@ -71,8 +72,7 @@ test "removing a line keeps the order of those around it" {
 test "a line that's moved above one that it needs can't be saved until that's settled" {
   play(() => {
     tab = signed_in("admin").open_tab("/puzzles/{published()}/edit")
-    tab.press_in("Move line 2", "space")
-    for key in ["up", "space"] { tab.press(key) }
+    carry(tab, "Move line 2", -1)
     problem = "Line 1 has to come after line 2, but isn't below it."
     expect tab.value("Line 1") == "boil kettle" and tab.has_text(css("aside"), problem)
     tab.click("Save")
@@ -171,15 +171,6 @@ fn bracket_counts(tab: BrowserTab, count: Int) -> List<Int> {
   List.filled_by(count, at => tab.count(css("li:nth-child({at + 1}) .bracket")))
 }
 
-fn move_by_keys(tab: BrowserTab, from: Int, to: Int) {
-  tab.press_in("Move line {from}", "space")
-  for _ in 0..(to - from).abs() {
-    tab.press(if to < from { "up" } else { "down" })
-  }
-
-  tab.press("space")
-}
-
 test "a mentor marks blocks by mouse or keyboard, and the accepted orders follow" {
   play(() => {
     tab = signed_in("admin").open_tab("/puzzles/{published(loops_marked([]))}/edit")
@@ -243,9 +234,9 @@ test "a line joins a block and leaves it, and a block with one line goes" {
     expect tab.is_focused("Line 7")
     tab.type("Line 7", "wave")
     tab.click("Line 7 comes after line 6")
-    move_by_keys(tab, 7, 3)
+    carry(tab, "Move line 7", -4)
     expect tab.value("Line 3") == "wave" and shown_blocks(tab) == ["Block 1–4", "Block 5–7"]
-    move_by_keys(tab, 3, 7)
+    carry(tab, "Move line 3", 4)
     expect tab.value("Line 7") == "wave" and shown_blocks(tab) == ["Block 1–3", "Block 4–6"]
     tab.click("Remove line 5")
     expect shown_blocks(tab) == ["Block 1–3", "Block 4–5"]
