@@ -4,7 +4,6 @@ import tasks
 import test_tabs { BrowserTab, css, open_tab }
 import server/scenarios { anonymous, becomes_true, kill, start, TestClient, wait }
 import ../share/puzzle_form { Clue, PuzzleForm }
-import ../share/solution { Solution, Step }
 import ./access { ClueOffer }
 import ./account { joined, sign_in_by_form, signed_in }
 import ./main { play }
@@ -12,26 +11,16 @@ import ./practice { Board }
 import ./progress { Standing }
 import ./puzzles
 import ./results
-import ./support/club { ask_for_clue, ask_for_help, board_of, check_each, published, saved_form }
+import ./support/club {
+  ask_for_clue, ask_for_help, board_of, check_each, kettle_clue, kettle_form, kettle_lines,
+  published, saved_form,
+}
 import ./support/screens { marked_numbers, pick, program, table_column }
 
 with scenarios, test_tabs
 
-const first_clue: Clue = "What has to be in the kettle first?"
-const second_clue: Clue = "An empty kettle can't boil."
-const boiled_early: List<Text> = ["boil the water", "fill the kettle", "pour the water"]
-const in_order: List<Text> = ["fill the kettle", "boil the water", "pour the water"]
-
-fn kettle_form(clue: Clue = first_clue) -> PuzzleForm {
-  steps = [
-    Step { text: "fill the kettle" },
-    Step { text: "boil the water", after: [0] },
-    Step { text: "pour the water", after: [1] },
-  ]
-
-  answer = Solution { steps, decoys: ["freeze the water"] }
-  PuzzleForm.of("Kettle", "Pour some hot water.", answer, clue: clue)
-}
+const other_clue: Clue = "An empty kettle can't boil."
+const boiled_early: List<Text> = ["boil", "fill", "pour"]
 
 fn change_clue(id: Str, clue: Clue) {
   shown = saved_form(id)
@@ -67,12 +56,15 @@ test "a mentor writes a clue with a new puzzle, and its answer shows it" {
     tab = signed_in("admin").open_tab("/puzzles/new")
     tab.type("Title", "Kettle")
     tab.type("What should the program do?", "Pour some hot water.")
-    tab.type("Clue", first_clue)
+    tab.type("Clue", kettle_clue)
     for at, line in kettle_form().lines { tab.type("Line {at + 1}", line.text) }
-    tab.click("Add a decoy")
-    tab.type("Decoy 1", "freeze the water")
+    for at, decoy in kettle_form().decoys {
+      tab.click("Add a decoy")
+      tab.type("Decoy {at + 1}", decoy.text)
+    }
+
     tab.click("Save")
-    expect clues_on(tab) == [first_clue]
+    expect clues_on(tab) == [kettle_clue]
     expect saved_form(signed_in("admin").send(Server.results.overview())[0].id) == kettle_form()
   })
 }
@@ -82,7 +74,7 @@ test "a clue of 300 characters is saved, a longer one is refused, and a blank on
     id = published(kettle_form())
     if each(false, true) { check_each(joined("ann"), id, [boiled_early]) }
     tab = signed_in("admin").open_tab("/puzzles/{id}/edit")
-    expect tab.value("Clue") == first_clue
+    expect tab.value("Clue") == kettle_clue
     tab.type("Clue", "é".repeat(301))
     tab.click("Save")
     expect tab.is_visible("Keep the clue to 300 characters or fewer.")
@@ -107,7 +99,7 @@ test "a blank clue that's sent straight to the server is none too" {
     id = published(kettle_form(clue: blank))
     expect saved_form(id).clue == ""
     check_each(joined("ann"), id, [boiled_early])
-    for clue in [first_clue, blank] { change_clue(id, clue) }
+    for clue in [kettle_clue, blank] { change_clue(id, clue) }
     expect saved_form(id).clue == ""
   })
 }
@@ -115,7 +107,7 @@ test "a blank clue that's sent straight to the server is none too" {
 test "a learner or a visitor can't write, change or take away a clue" {
   play(() => {
     (id, ann) = (published(kettle_form()), joined("ann"))
-    change = Edit.of(kettle_form(), kettle_form(clue: each(second_clue, "")))
+    change = Edit.of(kettle_form(), kettle_form(clue: each(other_clue, "")))
     expect ann.send(Server.puzzles.update(id, change)) fails e and e.kind is :forbidden
     expect anonymous().send(Server.puzzles.update(id, change)) fails e and e.kind is :signed_out
     expect saved_form(id) == kettle_form()
@@ -126,12 +118,12 @@ test "a mentor whose screen is out of date can't overwrite or delete another's c
   play(() => {
     (id, admin) = (published(kettle_form()), signed_in("admin"))
     seen = admin.send(Server.puzzles.get(id))
-    change_clue(id, second_clue)
+    change_clue(id, other_clue)
     renaming = Edit.of(seen.form, PuzzleForm { ..seen.form, title: "Urn" })
     expect admin.send(Server.puzzles.update(id, renaming)) fails e and e.code == "changed_elsewhere"
     expect admin.send(Server.puzzles.delete(Seen.of(seen))) fails e
       and e.code == "changed_elsewhere"
-    expect saved_form(id) == kettle_form(clue: second_clue)
+    expect saved_form(id) == kettle_form(clue: other_clue)
   })
 }
 
@@ -140,7 +132,7 @@ test "a copy has a clue of its own" {
     id = published(kettle_form())
     copy_id = signed_in("admin").send(Server.puzzles.duplicate(id))
     change_clue(id, "")
-    expect saved_form(copy_id).clue == first_clue
+    expect saved_form(copy_id).clue == kettle_clue
   })
 }
 
@@ -155,7 +147,7 @@ test "asking, once or twice, changes nothing on her board but the clue" {
     for _ in 0..2 {
       ask_for_clue(ann, id)
       expect board_of(ann, id)
-        == Board { ..before, clue: :shown(first_clue), has_asked_for_clue: true }
+        == Board { ..before, clue: :shown(kettle_clue), has_asked_for_clue: true }
     }
   })
 }
@@ -181,7 +173,7 @@ test "the clue is refused before a try, while the puzzle is hidden, and if there
 
     // A request that was refused isn't help.
     for tried in [id, plain_id] {
-      check_each(bo, tried, [in_order])
+      check_each(bo, tried, [kettle_lines])
       expect board_of(bo, tried).standing is :unaided
     }
   })
@@ -193,7 +185,7 @@ test "a puzzle that's finished after asking isn't unaided, even if the clue has 
     ann = stuck("ann", id)
     ask_for_clue(ann, id)
     if each(false, true) { change_clue(id, "") }
-    check_each(ann, id, [in_order])
+    check_each(ann, id, [kettle_lines])
     expect board_of(ann, id).standing is :helped
     tally = signed_in("admin").send(Server.results.of_puzzle(id)).tally
     expect tally.unaided == 0 and tally.helped == 1
@@ -204,10 +196,10 @@ test "asking once she has solved it, or as a mentor, isn't help" {
   play(() => {
     (id, admin) = (published(kettle_form()), signed_in("admin"))
     ann = stuck("ann", id)
-    check_each(ann, id, [in_order])
+    check_each(ann, id, [kettle_lines])
     for caller in [ann, admin] {
       ask_for_clue(caller, id)
-      expect board_of(caller, id).clue == ClueOffer.shown(first_clue)
+      expect board_of(caller, id).clue == ClueOffer.shown(kettle_clue)
     }
 
     expect board_of(ann, id).standing is :unaided and board_of(admin, id).standing is :untried
@@ -221,7 +213,7 @@ test "asking while she solves it and a mentor takes the clue away gives a true r
     taking_away = Edit.of(kettle_form(), kettle_form(clue: ""))
     simulate(only: [], () => {
       is_done = tasks.map_index(4, i => match i {
-        0 => ann.post_call(Server.practice.check(id, in_order)).status() == 200
+        0 => ann.post_call(Server.practice.check(id, kettle_lines)).status() == 200
         1 => admin.post_call(Server.puzzles.update(id, taking_away)).status() == 200
         2 => ann.post_call(Server.practice.remove_decoy(id)).status() == 200
         else => ann.post_call(Server.practice.show_clue(id)).status() == 200
@@ -239,7 +231,7 @@ test "asking while she solves it and a mentor takes the clue away gives a true r
 test "a program gets the same verdict with no clue, with one, and once it's shown" {
   play(() => {
     (plain_id, id) = (published(kettle_form(clue: "")), published(kettle_form()))
-    lines = in_order + ["freeze the water"]
+    lines = kettle_lines + ["stir"]
     (ann, bo) = (stuck("ann", id), joined("bo"))
     ask_for_clue(ann, id)
     var programs = List<List<Text>>()
@@ -250,8 +242,8 @@ test "a program gets the same verdict with no clue, with one, and once it's show
       }
     }
 
-    programs.retain(it => Set.of(it).size == it.size and it != in_order)
-    for tried in programs + [in_order] {
+    programs.retain(it => Set.of(it).size == it.size and it != kettle_lines)
+    for tried in programs + [kettle_lines] {
       check_each(bo, plain_id, [tried])
       for learner in [ann, bo] {
         check_each(learner, id, [tried])
@@ -277,15 +269,15 @@ test "a learner asks for the clue after a wrong try, and can still have a decoy 
     expect shows_only_button(tab)
     tab.click("Show the clue")
     tab.click("Show it")
-    expect shows_only(tab, first_clue) and tab.is_focused(css(".clue"))
+    expect shows_only(tab, kettle_clue) and tab.is_focused(css(".clue"))
     expect tab.is_visible("1 try") and program(tab) == boiled_early
     expect marked_numbers(tab) == ["1"] and tab.count(css(".tile")) == 4
 
     tab.click("Remove a decoy")
-    expect tab.texts(css(".removed .line")) == ["freeze the water"] and tab.is_visible("1 try")
-    tab.click("Move down line 1, boil the water")
+    expect tab.texts(css(".removed .line")) == ["pour"] and tab.is_visible("1 try")
+    tab.click("Move down line 1, boil")
     tab.click("Check my program")
-    expect tab.is_visible("Solved with help") and shows_only(tab, first_clue)
+    expect tab.is_visible("Solved with help") and shows_only(tab, kettle_clue)
     expect tab.is_visible("It took 2 tries, with the clue shown and 1 decoy removed.")
   })
 }
@@ -294,12 +286,12 @@ test "asking keeps a program that she hasn't checked, whatever the network does"
   play(() => {
     id = published(kettle_form())
     tab = stuck("ann", id).open_tab("/puzzles/{id}")
-    tab.click("Move down line 1, boil the water")
+    tab.click("Move down line 1, boil")
     tab.click("Show the clue")
     tab.set_network(each(:lost_request(1), :lost_reply(1), :repeat(5s)))
     tab.click("Show it")
     wait(45s)
-    expect shows_only(tab, first_clue) and program(tab) == in_order
+    expect shows_only(tab, kettle_clue) and program(tab) == kettle_lines
     tab.click("Check my program")
     expect tab.is_visible("It took 2 tries, with the clue shown.")
   })
@@ -312,7 +304,7 @@ test "a learner who has had a decoy removed isn't warned again" {
     ask_for_help(ann, id)
     tab = ann.open_tab("/puzzles/{id}")
     tab.click("Show the clue")
-    expect shows_only(tab, first_clue)
+    expect shows_only(tab, kettle_clue)
   })
 }
 
@@ -326,20 +318,20 @@ test "the clue stays for the learner who asked, in the mentor's latest words" {
     anns = open_tab("/puzzles/{id}", browser: "phone")
     sign_in_by_form(anns, "ann", "a-password")
     bos = bo.open_tab("/puzzles/{id}")
-    expect shows_only(anns, first_clue) and shows_only_button(bos)
+    expect shows_only(anns, kettle_clue) and shows_only_button(bos)
 
-    change_clue(id, second_clue)
+    change_clue(id, other_clue)
     wait(15s)
-    expect shows_only(anns, second_clue) and shows_only_button(bos)
+    expect shows_only(anns, other_clue) and shows_only_button(bos)
     copy_id = signed_in("admin").send(Server.puzzles.duplicate(id))
 
     change_clue(id, "")
     wait(15s)
-    expect shows_neither(anns) and shows_neither(bos) and saved_form(copy_id).clue == second_clue
+    expect shows_neither(anns) and shows_neither(bos) and saved_form(copy_id).clue == other_clue
 
-    change_clue(id, first_clue)
+    change_clue(id, kettle_clue)
     wait(15s)
-    expect shows_only(anns, first_clue) and shows_only_button(bos)
+    expect shows_only(anns, kettle_clue) and shows_only_button(bos)
   })
 }
 
@@ -348,7 +340,7 @@ test "a puzzle with no clue has no button, until a mentor writes one" {
     id = published(kettle_form(clue: ""))
     tab = stuck("ann", id).open_tab("/puzzles/{id}")
     expect shows_neither(tab) and shows_neither(signed_in("admin").open_tab("/puzzles/{id}"))
-    change_clue(id, first_clue)
+    change_clue(id, kettle_clue)
     expect becomes_true(15s, () => shows_only_button(tab))
   })
 }
@@ -356,13 +348,13 @@ test "a puzzle with no clue has no button, until a mentor writes one" {
 test "a learner who solves it at her first try sees the clue, and is unaided" {
   play(() => {
     tab = joined("cy").open_tab("/puzzles/{published(kettle_form())}")
-    pick(tab, in_order)
+    pick(tab, kettle_lines)
     tab.click("Check my program")
-    expect tab.texts(css(".listing .line")) == in_order and shows_only(tab, first_clue)
+    expect tab.texts(css(".listing .line")) == kettle_lines and shows_only(tab, kettle_clue)
     expect tab.is_visible("You solved it unaided!")
       and tab.is_visible("You got it on your first try.")
     tab.click("Practice again")
-    expect shows_only(tab, first_clue) and tab.is_visible("Solved unaided")
+    expect shows_only(tab, kettle_clue) and tab.is_visible("Solved unaided")
   })
 }
 
@@ -374,7 +366,7 @@ test "a mentor shows the clue before checking anything, even if the puzzle is hi
     tab.click("Try it")
     expect shows_only_button(tab)
     tab.click("Show the clue")
-    expect shows_only(tab, first_clue) and tab.is_focused(css(".clue"))
+    expect shows_only(tab, kettle_clue) and tab.is_focused(css(".clue"))
     expect not admin.send(Server.puzzles.get(id)).has_been_tried
   })
 }
@@ -384,7 +376,7 @@ test "the longest clue fits a phone, though it has no spaces" {
     id = published(kettle_form(clue: "W".repeat(300)))
     ann = stuck("ann", id)
     ask_for_clue(ann, id)
-    if each(false, true) { check_each(ann, id, [in_order]) }
+    if each(false, true) { check_each(ann, id, [kettle_lines]) }
     tab = ann.open_tab("/puzzles/{id}")
     tab.resize(375, 667)
     expect shows_only(tab, "W".repeat(300)) and not tab.overflows_horizontally(css("html"))
@@ -400,9 +392,9 @@ test "mentors see who asked for the clue, and after which try" {
     ask_for_clue(ann, id)
     ask_for_help(ann, id)
     ask_for_clue(bo, id)
-    check_each(bo, id, [["boil the water", "pour the water"]])
+    check_each(bo, id, [["boil", "pour"]])
     ask_for_clue(bo, id)
-    for learner in [ann, bo, cy] { check_each(learner, id, [in_order]) }
+    for learner in [ann, bo, cy] { check_each(learner, id, [kettle_lines]) }
 
     tab = signed_in("admin").open_tab("/puzzles/{id}/results")
     expect tab.texts(css(".figures dd")) == ["1", "2", "0", "0"]
@@ -411,12 +403,8 @@ test "mentors see who asked for the clue, and after which try" {
     tab.click("Help used")
     expect table_column(tab, 4)[1] == "Clue"
     tab.click("See bo's tries")
-    expect tab.texts(css(".attempt p")) == [
-      "Placed boil the water before fill the kettle",
-      "Asked for the clue",
-      "Left out fill the kettle",
-      "Correct",
-    ]
+    expect tab.texts(css(".attempt p"))
+      == ["Placed boil before fill", "Asked for the clue", "Left out fill", "Correct"]
   })
 }
 
@@ -426,7 +414,7 @@ test "mentors see that she asked, even after a try that wasn't kept" {
     (id, ann) = (published(kettle_form()), joined("ann"))
     asked_after = each(99, 100, 101)
     for number in 1..=101 {
-      check_each(ann, id, [[in_order[number % 3]]])
+      check_each(ann, id, [[kettle_lines[number % 3]]])
       if number == asked_after { ask_for_clue(ann, id) }
     }
 

@@ -3,7 +3,7 @@ import test_tabs { BrowserTab, css }
 import server/scenarios
 import ./account { joined, signed_in }
 import ./main { play }
-import ./support/club { check_each, published_chain, published_sample }
+import ./support/club { check_each, kettle_form, published, published_sample }
 import ./support/screens { marked_numbers, pick, program }
 
 with scenarios, test_tabs
@@ -11,10 +11,6 @@ with scenarios, test_tabs
 const step = "step forward"
 const to_the_gem: List<Text> = [step, step, "turn left", step, step, "pick up the gem"]
 const too_far: List<Text> = [step, step, step, "turn left", step, step, "pick up the gem"]
-
-fn published_kettle() -> Text {
-  published_chain(["fill", "boil", "pour"], decoy_texts: ["pour"])
-}
 
 fn take_help(tab: BrowserTab) {
   tab.click("Remove a decoy")
@@ -47,7 +43,7 @@ test "help takes the step too many, and leaves a correct walk to the gem" {
 
 // Checks a program that's wrong at line 1, and has the spare "pour" removed.
 fn helped_at_kettle(lines: List<Text>) -> BrowserTab {
-  (id, ann) = (published_kettle(), joined("ann"))
+  (id, ann) = (published(kettle_form(decoys: ["pour"])), joined("ann"))
   check_each(ann, id, [lines])
   tab = ann.open_tab("/puzzles/{id}")
   expect marked_numbers(tab) == ["1"] and tab.is_visible("1 is a decoy")
@@ -79,7 +75,7 @@ test "help leaves a program that her pile can still make" {
 
 test "help goes by the mark on her screen, if she has changed her program since the check" {
   play(() => {
-    (id, ann) = (published_kettle(), joined("ann"))
+    (id, ann) = (published(kettle_form(decoys: ["pour"])), joined("ann"))
     check_each(ann, id, [["pour", "fill", "boil", "pour"]])
     tab = ann.open_tab("/puzzles/{id}")
     tab.click("Move down line 1, pour")

@@ -1,7 +1,7 @@
 // What scenes use to set up a club, and to call its server as the page would. Their people come
 // from account.tests and people.tests.
 import server/scenarios { TestClient }
-import ../../share/puzzle_form { DecoyLine, ProgramLine, PuzzleForm, tea_form }
+import ../../share/puzzle_form { Clue, DecoyLine, ProgramLine, PuzzleForm, tea_form }
 import ../account { joined, signed_in }
 import ../practice { Board }
 import ../puzzles
@@ -14,6 +14,29 @@ pub const correct: List<Text> = ["bag in cup", "fill kettle", "boil kettle", "po
 pub const poured_early: List<Text> = ["bag in cup", "fill kettle", "pour", "boil kettle"]
 pub const salted: List<Text> = ["bag in cup", "add salt", "fill kettle", "boil kettle", "pour"]
 
+// A puzzle that needs these lines in this order.
+fn chain_form(texts: [Text], decoy_texts: [Text]) -> PuzzleForm {
+  lines = List.filled_by(texts.size, id => {
+    ProgramLine { id, text: texts[id], after: if id == 0 { [] } else { [id - 1] } }
+  })
+
+  decoys = List.filled_by(decoy_texts.size, id => DecoyLine { id, text: decoy_texts[id] })
+  PuzzleForm { ..tea_form(), lines, decoys }
+}
+
+pub const kettle_lines: List<Text> = ["fill", "boil", "pour"]
+pub const kettle_clue: Clue = "What has to be in the kettle first?"
+
+// The kettle has one correct order, a decoy that's identical to a needed line, and one that isn't.
+pub fn kettle_form(decoys: [Text] = ["pour", "stir"], clue: Clue = kettle_clue) -> PuzzleForm {
+  PuzzleForm {
+    ..chain_form(kettle_lines, decoys),
+    title: "Kettle",
+    task: "Pour some hot water.",
+    clue,
+  }
+}
+
 // Has the admin add and publish a puzzle, and returns its id.
 pub fn published(form: PuzzleForm = tea_form()) -> Text {
   admin = signed_in("admin")
@@ -22,14 +45,8 @@ pub fn published(form: PuzzleForm = tea_form()) -> Text {
   id
 }
 
-// Publishes a puzzle that needs these lines in this order.
 pub fn published_chain(texts: [Text], decoy_texts: [Text] = []) -> Text {
-  lines = List.filled_by(texts.size, id => {
-    ProgramLine { id, text: texts[id], after: if id == 0 { [] } else { [id - 1] } }
-  })
-
-  decoys = List.filled_by(decoy_texts.size, id => DecoyLine { id, text: decoy_texts[id] })
-  published(PuzzleForm { ..tea_form(), lines, decoys })
+  published(chain_form(texts, decoy_texts))
 }
 
 pub fn published_sample(title: Str) -> Text {
