@@ -13,6 +13,27 @@ import ./support/club {
   ask_for_clue, ask_for_help, board_of, check_each, correct, published, salted,
 }
 
+fn with_clue(clue: Clue) -> PuzzleForm { PuzzleForm { ..tea_form(), clue } }
+
+// Ann plays `scene` on each of two puzzles, and only the routes in `except` may tell them apart.
+fn compare(
+  one: PuzzleForm,
+  other: PuzzleForm,
+  except: [Str],
+  scene: concurrent fn(TestClient, Str),
+) {
+  two_worlds.run(play, worlds => {
+    (id, admin, ann) = (published(), signed_in("admin"), joined("ann"))
+    _ = worlds.secretly_either(
+      owner: admin,
+      outsiders: [copy ann, anonymous()],
+      () => admin.post_call(Server.puzzles.update(id, Edit.of(tea_form(), one))),
+      () => admin.post_call(Server.puzzles.update(id, Edit.of(tea_form(), other))),
+    )
+    scene(ann, id)
+  }, except: except)
+}
+
 // This fails if a user can see or change what's another's, or use what's only for staff. It finds
 // each export by itself. What the app is meant to share is listed here.
 test "each route keeps users apart" with scenarios {
@@ -56,8 +77,9 @@ test "a learner can't tell that a hidden puzzle exists" with scenarios {
 // secrecy.stet proves this of the exports. These tests cover the whole server, with its routes and
 // its encoding.
 
-// Ann plays `scene` on two puzzles that have the same lines, but different answers.
-fn compare(
+// Compares two puzzles that have the same lines, but different answers. She ends by asking for the
+// clue.
+fn compare_answers(
   answer: Solution,
   other_answer: Solution,
   except: [Str],
@@ -65,17 +87,10 @@ fn compare(
 ) {
   one = PuzzleForm.of(tea_form().title, tea_form().task, answer, clue: "Water first.")
   other = PuzzleForm.of(tea_form().title, tea_form().task, other_answer, clue: "Water first.")
-  two_worlds.run(play, worlds => {
-    (id, admin, ann) = (published(), signed_in("admin"), joined("ann"))
-    _ = worlds.secretly_either(
-      owner: admin,
-      outsiders: [copy ann, anonymous()],
-      () => admin.post_call(Server.puzzles.update(id, Edit.of(tea_form(), one))),
-      () => admin.post_call(Server.puzzles.update(id, Edit.of(tea_form(), other))),
-    )
+  compare(one, other, except, (ann, id) => {
     scene(ann, id)
     ask_for_clue(ann, id)
-  }, except: except)
+  })
 }
 
 // Tries and help that are made up are meant to tell her more, so these scenes choose their own.
@@ -90,7 +105,7 @@ test "a learner can't tell what the constraints or the decoys are" with scenario
     decoys: ["bag in cup", "pour"],
   }
 
-  compare(solution.tea, other_answer, tries_and_help, (ann, id) => check_each(ann, id, [
+  compare_answers(solution.tea, other_answer, tries_and_help, (ann, id) => check_each(ann, id, [
     correct.reversed(),
   ]))
 }
@@ -103,7 +118,7 @@ test "help and refusals don't tell a learner which decoy is left" with scenarios
     decoys: ["pour", "freeze"],
   }
 
-  compare(solution.tea, other_answer, tries_and_help, (ann, id) => {
+  compare_answers(solution.tea, other_answer, tries_and_help, (ann, id) => {
     expect ask_for_help(ann, id) fails _
     check_each(ann, id, [["freeze"]])
     ask_for_help(ann, id)
@@ -126,7 +141,7 @@ test "no try tells a learner how the mentor wrote the constraints" with scenario
     Step { text: "pour", after: [0, 1, 2] },
   ]
 
-  compare(solution.tea, Solution { ..solution.tea, steps }, [], (ann, id) => {
+  compare_answers(solution.tea, Solution { ..solution.tea, steps }, [], (ann, id) => {
     check_each(ann, id, [["boil kettle"], correct.reversed()])
     ask_for_help(ann, id)
     check_each(ann, id, [["pour"]])
@@ -137,7 +152,7 @@ test "no try tells a learner how the mentor wrote the constraints" with scenario
 // one.
 test "a learner can't tell that there are blocks until a check's outcome differs" with scenarios {
   set_time_limit(5m)
-  compare(two_loops, Solution { ..two_loops, blocks: [] }, tries_and_help, (ann, id) => {
+  compare_answers(two_loops, Solution { ..two_loops, blocks: [] }, tries_and_help, (ann, id) => {
     for numbers in [[1, 2, 4, 5, 3], [1, 5, 2, 3, 4, 6], [4, 5, 6, 1, 2, 3]] {
       check_each(ann, id, [lines_at(two_loops, numbers)])
       _ = board_of(ann, id)
@@ -162,30 +177,9 @@ test "a learner can't tell what another has tried, or whether she had help" with
 
 // ## The clue
 
-fn with_clue(clue: Clue) -> PuzzleForm { PuzzleForm { ..tea_form(), clue } }
-
-// Ann plays `scene` on two puzzles that differ only in their clues.
-fn compare_clues(
-  clue: Clue,
-  other_clue: Clue,
-  except: [Str],
-  scene: concurrent fn(TestClient, Str),
-) {
-  two_worlds.run(play, worlds => {
-    (id, admin, ann) = (published(), signed_in("admin"), joined("ann"))
-    _ = worlds.secretly_either(
-      owner: admin,
-      outsiders: [copy ann, anonymous()],
-      () => admin.post_call(Server.puzzles.update(id, Edit.of(tea_form(), with_clue(clue)))),
-      () => admin.post_call(Server.puzzles.update(id, Edit.of(tea_form(), with_clue(other_clue)))),
-    )
-    scene(ann, id)
-  }, except: except)
-}
-
 test "a learner can't tell whether there's a clue before her first try" with scenarios {
   set_time_limit(5m)
-  compare_clues("Water first.", "", ["POST /_calls/practice/check"], (ann, id) => {
+  compare(with_clue("Water first."), with_clue(""), ["POST /_calls/practice/check"], (ann, id) => {
     expect ask_for_clue(ann, id) fails _
   })
 }
@@ -193,7 +187,7 @@ test "a learner can't tell whether there's a clue before her first try" with sce
 test "a learner who is stuck can't tell what the clue says until she asks" with scenarios {
   set_time_limit(5m)
   asking_or_solving: [Str] = ["POST /_calls/practice/show_clue", "POST /_calls/practice/check"]
-  compare_clues("Water first.", "Pour last.", asking_or_solving, (ann, id) => {
+  compare(with_clue("Water first."), with_clue("Pour last."), asking_or_solving, (ann, id) => {
     check_each(ann, id, [salted])
     ask_for_help(ann, id)
     check_each(ann, id, [correct.reversed()])
