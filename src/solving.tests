@@ -240,40 +240,7 @@ test "a change that's made while a check is on its way is kept" {
   })
 }
 
-test "the keyboard moves a line on past an identical one" {
-  play(() => {
-    tab = joined("ann").open_tab("/puzzles/{published_chain(["hop", "rest", "hop"])}")
-    pick(tab, ["hop", "hop", "rest"])
-    tab.press_in("Move down line 1, hop", "enter")
-    tab.press("enter")
-    expect program(tab) == ["hop", "rest", "hop"]
-  })
-}
-
-test "every arrow moves its line one place, and the focus goes with it" {
-  play(() => {
-    var expected: List<Text> = ["hop", "hop", "rest", "hop"]
-    tab = joined("ann").open_tab("/puzzles/{published_chain(expected)}")
-    pick(tab, expected)
-    (arrow, step) = each(("Move up", -1), ("Move down", 1))
-    for from in 0..expected.size {
-      (line, to) = (copy expected[from], (from + step).clamp(0, expected.size - 1))
-      tab.press_in("{arrow} line {from + 1}, {line}", "enter")
-      expected.swap(from, to)
-      expect program(tab) == expected and tab.is_focused("{arrow} line {to + 1}, {line}")
-    }
-  })
-}
-
-test "help that takes a spare copy doesn't call the needed line a decoy" {
-  play(() => {
-    (id, ann) = (published_chain(["hop", "rest"], decoy_texts: ["hop"]), joined("ann"))
-    check_each(ann, id, [["rest", "hop"]])
-    ask_for_help(ann, id)
-    tab = ann.open_tab("/puzzles/{id}")
-    expect tab.texts(css(".removed small")) == ["One copy removed"]
-  })
-}
+// ## On a phone
 
 test "on a phone, the program starts on the screen below nine lines" {
   play(() => {
@@ -317,6 +284,40 @@ fn picked_at_chain(lines: [Text]) -> BrowserTab {
   tab = joined("ann").open_tab("/puzzles/{published_chain(lines)}")
   pick(tab, lines)
   tab
+}
+
+test "the keyboard moves a line on past an identical one" {
+  play(() => {
+    tab = joined("ann").open_tab("/puzzles/{published_chain(["hop", "rest", "hop"])}")
+    pick(tab, ["hop", "hop", "rest"])
+    tab.press_in("Move down line 1, hop", "enter")
+    tab.press("enter")
+    expect program(tab) == ["hop", "rest", "hop"]
+  })
+}
+
+test "every arrow moves its line one place, and the focus goes with it" {
+  play(() => {
+    var expected: List<Text> = ["hop", "hop", "rest", "hop"]
+    tab = picked_at_chain(expected)
+    (arrow, step) = each(("Move up", -1), ("Move down", 1))
+    for from in 0..expected.size {
+      (line, to) = (copy expected[from], (from + step).clamp(0, expected.size - 1))
+      tab.press_in("{arrow} line {from + 1}, {line}", "enter")
+      expected.swap(from, to)
+      expect program(tab) == expected and tab.is_focused("{arrow} line {to + 1}, {line}")
+    }
+  })
+}
+
+test "help that takes a spare copy doesn't call the needed line a decoy" {
+  play(() => {
+    (id, ann) = (published_chain(["hop", "rest"], decoy_texts: ["hop"]), joined("ann"))
+    check_each(ann, id, [["rest", "hop"]])
+    ask_for_help(ann, id)
+    tab = ann.open_tab("/puzzles/{id}")
+    expect tab.texts(css(".removed small")) == ["One copy removed"]
+  })
 }
 
 test "a double click puts back one line, even if the next is identical" {
