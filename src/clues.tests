@@ -345,6 +345,18 @@ test "a puzzle with no clue has no button, until a mentor writes one" {
   })
 }
 
+test "a clue of spaces and a direction mark is offered, but one of spaces alone isn't" {
+  play(() => {
+    id = published(kettle_form())
+    (clue, is_offered) = each(("  \u{200e} ", true), ("    ", false))
+    editor = signed_in("admin").open_tab("/puzzles/{id}/edit")
+    editor.type("Clue", clue)
+    editor.click("Save")
+    tab = stuck("ann", id).open_tab("/puzzles/{id}")
+    expect if is_offered { shows_only_button(tab) } else { shows_neither(tab) }
+  })
+}
+
 test "a learner who solves it at her first try sees the clue, and is unaided" {
   play(() => {
     tab = joined("cy").open_tab("/puzzles/{published(kettle_form())}")

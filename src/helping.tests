@@ -1,6 +1,6 @@
 // What a removed decoy does to the program on a learner's screen.
 import test_tabs { BrowserTab, css }
-import server/scenarios
+import server/scenarios { becomes_true }
 import ./account { joined, signed_in }
 import ./main { play }
 import ./support/club { check_each, kettle_form, published, published_sample }
@@ -108,5 +108,28 @@ test "a program that only help has changed gives way to a later try on another d
     check_each(ann, id, [["turn left"]])
     tab.reload()
     expect program(tab) == ["turn left"]
+  })
+}
+
+test "a device that missed two removals loses both lines when she comes back to it" {
+  play(() => {
+    (id, ann) = (published(kettle_form()), joined("ann"))
+    laptop = ann.open_tab("/puzzles/{id}")
+    pick(laptop, ["pour", "stir", "fill", "boil", "pour"])
+    laptop.click("All puzzles")
+
+    phone = ann.open_tab("/puzzles/{id}", browser: "phone")
+    pick(phone, ["stir"])
+    phone.click("Check my program")
+    take_help(phone)
+    pick(phone, ["fill"])
+    phone.click("Check my program")
+    phone.click("Remove a decoy")
+
+    laptop.back()
+    expect becomes_true(15s, () => laptop.is_visible("You need them all"))
+    expect program(laptop) == ["pour", "fill", "boil"] and marked_numbers(laptop).is_empty()
+    expect laptop.texts(css(".removed .line")) == ["stir", "pour"]
+    expect laptop.texts(css(".removed small")) == ["Decoy removed", "One copy removed"]
   })
 }

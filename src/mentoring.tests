@@ -9,7 +9,8 @@ import ./main { play }
 import ./practice
 import ./puzzles
 import ./support/club {
-  ask_for_help, busy_club, check_each, correct, poured_early, published, published_chain, salted,
+  ask_for_clue, ask_for_help, busy_club, check_each, correct, kettle_form, kettle_lines,
+  poured_early, published, published_chain, salted,
 }
 import ./support/screens { pick, pointed_out, program, table_column }
 
@@ -67,6 +68,68 @@ test "a mentor reads one learner's tries, and the puzzle's answer" {
     tab.click("Answer")
     expect tab.texts(css(".answer .badge")) == ["after 1", "after 2, 3"]
     expect tab.texts(css(".decoys li")) == ["freeze", "add salt"]
+  })
+}
+
+test "six mistakes are shown, until a mentor asks for them all" {
+  play(() => {
+    decoys = List.filled_by(7, at => "slip {at + 1}")
+    id = published_chain(["hop", "rest"], decoy_texts: decoys)
+    check_each(joined("cy"), id, decoys.map(decoy => [decoy].list()))
+    check_each(joined("di"), id, [["slip 7"]])
+    tab = signed_in("admin").open_tab("/puzzles/{id}/results")
+    expect tab.count(css(".mistakes li")) == 6
+    expect tab.texts(css(".mistakes p"))[0] == "Used the decoy slip 7"
+    expect tab.texts(css(".mistakes small"))[0] == "2 of 2 learners, 2 times"
+    tab.click("Show all 7")
+    expect tab.texts(css(".mistakes p")).sorted() == decoys.map(decoy => "Used the decoy {decoy}")
+  })
+}
+
+// Publishes the kettle, and returns its id. Ann has had two decoys removed and asked for the clue,
+// Bo has had two removed, Cy has had no help, and Di has only asked for the clue.
+fn kettle_with_each_help() -> Text {
+  id = published(kettle_form())
+  (ann, bo, cy, di) = (joined("ann"), joined("bo"), joined("cy"), joined("di"))
+  for line in ["stir", "fill"] {
+    for learner in [ann, bo, cy, di] { check_each(learner, id, [[line]]) }
+    for learner in [ann, bo] { ask_for_help(learner, id) }
+  }
+
+  for learner in [ann, di] { ask_for_clue(learner, id) }
+  id
+}
+
+test "sorting by help counts the clue as one more" {
+  play(() => {
+    tab = signed_in("admin").open_tab("/puzzles/{kettle_with_each_help()}/results")
+    tab.click("Help used")
+    expect table_column(tab, 1) == ["cy", "di", "bo", "ann"]
+    expect table_column(tab, 4) == ["0", "Clue", "2", "2 + clue"]
+    tab.click("Help used")
+    expect table_column(tab, 1) == ["ann", "bo", "di", "cy"]
+    expect table_column(tab, 4) == ["2 + clue", "2", "Clue", "0"]
+  })
+}
+
+test "a learner who becomes a mentor keeps her pile and her result, but leaves the progress screen" {
+  play(() => {
+    id = kettle_with_each_help()
+    office = signed_in("admin").open_tab("/people")
+    office.click("Make bo@example.com mentor")
+
+    bos = signed_in("bo").open_tab("/puzzles/{id}")
+    expect bos.texts(css(".tile .line")).sorted() == kettle_lines.sorted()
+    expect bos.is_visible("You need them all")
+    pick(bos, kettle_lines)
+    bos.click("Check my program")
+    expect bos.is_visible("That order works!")
+
+    office.visit("/puzzles/{id}/results")
+    row = table_column(office, 1).find("bo") else panic("she isn't listed")
+    expect table_column(office, 2)[row] == "Still trying" and table_column(office, 3)[row] == "2"
+    office.click("Progress")
+    expect table_column(office, 1) == ["ann", "cy", "di"]
   })
 }
 

@@ -4,7 +4,7 @@ import ./account { joined, signed_in }
 import ./main { play }
 import ./people { invited }
 import ./practice
-import ./support/club { published }
+import ./support/club { published, saved_form }
 
 fn titles(learner: TestClient) -> List<Text> {
   learner.send(Server.practice.list()).map(card => card.title)
@@ -78,6 +78,17 @@ test "a copy has the same answer, and starts hidden" with scenarios {
     (id, admin) = (published(), signed_in("admin"))
     made = admin.send(Server.puzzles.get(admin.send(Server.puzzles.duplicate(id))))
     expect made.form == PuzzleForm { ..tea_form(), title: "Tea (copy)" } and not made.is_published
+  })
+}
+
+test "a copy's title says that it's a copy, if there's room" with scenarios {
+  play(() => {
+    for (size, ending) in [(73, " (copy)"), (74, "")] {
+      title = Title.of("é".repeat(size)) else panic("that's short enough")
+      id = published(PuzzleForm { ..tea_form(), title })
+      expect saved_form(signed_in("admin").send(Server.puzzles.duplicate(id))).title
+        == "{title}{ending}"
+    }
   })
 }
 

@@ -431,3 +431,16 @@ test "a closing word ends the indentation even with punctuation, for a learner a
     for screen in [tab, answer] { expect levels(screen, ".listing", 6) == [0, 1, 0, 1, 0, 0] }
   })
 }
+
+test "no line is drawn more than four levels in, and her last puzzle leads back to the list" {
+  play(() => {
+    openings: List<Text> = ["if a:", "if b:", "if c:", "if d:", "if e:"]
+    lines = openings + ["hop"] + List.filled(5, Text("end if"))
+    expected = [0, 1, 2, 3, 4, 4, 4, 3, 2, 1, 0]
+    tab = picked_at_chain(lines)
+    expect levels(tab, ".sheet", 11) == expected
+    tab.click("Check my program")
+    expect levels(tab, ".listing", 11) == expected
+    expect tab.is_visible("Back to the puzzles") and not tab.is_visible("Next puzzle")
+  })
+}

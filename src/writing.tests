@@ -133,6 +133,32 @@ test "an unsaved puzzle doesn't stay on the computer after the mentor signs out"
   })
 }
 
+test "Cancel leaves a new puzzle for the list, and the form is then blank" {
+  play(() => {
+    tab = signed_in("admin").open_tab("/")
+    tab.click("New puzzle")
+    tab.type("Title", "Make toast")
+    wait(5s)
+    tab.click("Cancel")
+    expect tab.address() == "/" and tab.is_visible("No puzzles yet")
+    tab.click("New puzzle")
+    expect tab.value("Title") == "" and not tab.screen().contains("Make toast")
+  })
+}
+
+test "Cancel leaves an edit for the puzzle's screen, and the old title stays" {
+  play(() => {
+    id = published()
+    tab = signed_in("admin").open_tab("/puzzles/{id}/edit")
+    tab.type("Title", "Chai")
+    wait(5s)
+    tab.click("Cancel")
+    expect tab.address() == "/puzzles/{id}/results" and tab.texts(css("h1")) == ["Tea"]
+    tab.click("Edit")
+    expect tab.value("Title") == "Tea" and not tab.screen().contains("Chai")
+  })
+}
+
 // test/two_tabs.py does this over plain http.
 test "a Cancel or a Save in a second tab leaves the first tab's puzzle alone" {
   play(() => {
