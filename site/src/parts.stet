@@ -1,7 +1,7 @@
 // Small pieces that both learners' and mentors' screens use.
 import icons { Icon }
 import ../../src/progress { Standing }
-import ./program { rows }
+import ./indentation
 
 pub table label_of(standing: Standing) -> Str {
   :untried => "Not started"
@@ -26,11 +26,13 @@ pub view StandingBadge(standing: Standing) {
 
 // A program to read. `marked` is the position of a line to point out.
 pub view Listing(lines: [Text], marked: Int? = none) {
+  live levels = indentation.levels(lines)
+
   <ol class="listing">
-    for row in rows(lines) {
-      <li class.marked={marked == row.at}>
-        <span class="line-number" aria-hidden="true">"{row.at + 1}"</span>
-        <span class="line" style.padding-inline-start="{min(row.depth, 4) * 2}ch">{row.line}</span>
+    for at, line in lines key at {
+      <li class.marked={marked == at}>
+        <span class="line-number" aria-hidden="true">"{at + 1}"</span>
+        <span class="line" style.padding-inline-start="{@levels[at] * 2}ch">{line}</span>
       </li>
     }
   </ol>

@@ -1,5 +1,4 @@
 // The program that a learner is putting together, which is just a list of lines.
-import unicode
 import ../../share/solution { copies }
 import ../../src/feedback { Hint }
 import ../../src/pile { Pile }
@@ -130,12 +129,12 @@ spec fn is_marked(program: [Text], verdict: Verdict?, at: Int) -> Bool {
 }
 
 // The id is all that tells a line from an identical one. Clicks, drags and the focus go by it.
-pub data Row { key id: Int, at: Int, line: Text, depth: Int }
+pub data Row { key id: Int, at: Int, line: Text }
 
 // A line that comes in the same order as it did among the `earlier` rows keeps its id.
 pub fn rows(program: [Text], earlier: [Row] = []) -> List<Row> {
   first_new_id = (earlier.map(row => row.id).max() else 0) + 1
-  var found = List<Row>(), depth = 0, unmatched = earlier[..]
+  var found = List<Row>(), unmatched = earlier[..]
   for at, line in program {
     var id = first_new_id + at
     if unmatched.find_where(row => row.line == line) is some(same) {
@@ -143,18 +142,10 @@ pub fn rows(program: [Text], earlier: [Row] = []) -> List<Row> {
       unmatched = unmatched[same + 1..]
     }
 
-    if closes_block(line) { depth = max(0, depth - 1) }
-    found.push(Row { id, at, line, depth })
-    if line.ends_with(":") { depth += 1 }
+    found.push(Row { id, at, line })
   }
 
   found
-}
-
-fn closes_block(line: Str) -> Bool {
-  (first_word, _) =
-    unicode.split_prefix_where(line, it => unicode.is_letter(it) or unicode.is_digit(it))
-  first_word.lower_ascii() is "end" | "otherwise" | "else"
 }
 
 // Returns the verdict's hint for as long as it's true of the program that she's now changing.

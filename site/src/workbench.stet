@@ -5,6 +5,7 @@ import ../../share/solution { copies }
 import ../../src/feedback { Hint }
 import ../../src/pile { Pile, Stack }
 import ../../src/practice { Verdict }
+import ./indentation
 import ./parts { ClueNote }
 import ./program { limited_to, Row, rows, standing_hint }
 
@@ -22,6 +23,7 @@ pub view Workbench(
 ) {
   live lines = limited_to(picked, pile, verdict)
   live hint = if verdict is some(it) { standing_hint(it, @lines) } else { none }
+  live levels = indentation.levels(@lines)
   var last_rows = List<Row>()
   live placed = rows(@lines, earlier: @last_rows)
 
@@ -91,6 +93,7 @@ pub view Workbench(
           view row(row) {
             <ProgramRow
               row={row}
+              level={@levels[row.at]}
               is_last={row.at == @lines.size - 1}
               is_misplaced={@hint is some(:misplaced(at)) and at == row.at}
               on.move={move(row.at, row.at + value)}
@@ -159,12 +162,19 @@ view StackButton(stack: Stack, left: Int, is_missing: Bool, on.pick) {
 }
 
 // `on.move` gets -1 for up, and 1 for down. The arrows stay focusable at the ends of the program.
-view ProgramRow(row: Row, is_last: Bool, is_misplaced: Bool, on.move: Int, on.put_back) {
+view ProgramRow(
+  row: Row,
+  level: Int,
+  is_last: Bool,
+  is_misplaced: Bool,
+  on.move: Int,
+  on.put_back,
+) {
   live name = "line {row.at + 1}, {row.line}"
 
   <div class="placed" class.pointed-out={is_misplaced}>
     <span class="line-number">"{row.at + 1}"</span>
-    <span class="line" style.padding-inline-start="{min(row.depth, 4) * 2}ch">{row.line}</span>
+    <span class="line" style.padding-inline-start="{level * 2}ch">{row.line}</span>
     <button
       class="ghost icon small"
       aria-label="Move up {@name}"
