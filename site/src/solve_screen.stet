@@ -7,7 +7,7 @@ import ../../src/account
 import ../../src/practice { Board, Verdict }
 import ./layout { Shell }
 import ./parts { BackLink, ClueNote, Listing, StandingBadge }
-import ./program { limited_to }
+import ./spare_lines { limited_to }
 import ./workbench { Workbench }
 
 // A learner's program, if she has changed it since her last check. It's kept on her device until

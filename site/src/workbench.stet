@@ -7,7 +7,8 @@ import ../../src/pile { Pile, Stack }
 import ../../src/practice { Verdict }
 import ./indentation
 import ./parts { ClueNote }
-import ./program { limited_to, Row, rows, standing_hint }
+import ./program { Row, rows, standing_hint }
+import ./spare_lines { limited_to }
 
 // `picked` is her program as it stands, and `verdict` is for the one that was last checked.
 // `children` go beside the button that checks.
