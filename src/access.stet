@@ -5,10 +5,11 @@ import calls
 import server/backend { Staff, User }
 import server/members
 import server/private_rows
+import ../share/pile { Pile }
 import ../share/puzzle_form { Clue }
 import ../share/solution { Solution }
+import ./dealing
 import ./feedback { Mistake }
-import ./pile { Pile }
 import ./progress { Progress }
 import ./roles { Role }
 import ./state { Puzzle, State }
@@ -100,14 +101,14 @@ pub fn own_work(db: State, user: User, puzzle_id: Str) -> Progress? {
 // An answer that can be asked these three questions, and can't be read.
 pub check SealedAnswer { answer: Solution, seed: Text }
 
-pub fn SealedAnswer.deal(self, removed: [Text]) -> Pile { pile.deal(@answer, removed, @seed) }
+pub fn SealedAnswer.deal(self, removed: [Text]) -> Pile { dealing.deal(@answer, removed, @seed) }
 
 pub fn SealedAnswer.find_mistake(self, program: [Text]) -> Mistake? {
   feedback.find_mistake(@answer, program)
 }
 
 pub fn SealedAnswer.next_decoy(self, removed: [Text], program: [Text]) -> Text? {
-  pile.next_decoy(@answer, removed, program)
+  dealing.next_decoy(@answer, removed, program)
 }
 
 pub fn puzzle_to_solve(db: State, user: User, id: Str) -> (Puzzle, SealedAnswer) {

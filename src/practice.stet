@@ -3,9 +3,9 @@
 import calls
 import server/backend { Tx, User }
 import server/private_rows { Private }
+import ../share/pile { Pile }
 import ./access { ClueOffer }
 import ./feedback { Hint }
-import ./pile { Pile }
 import ./progress { Progress, Standing, standing_of }
 import ./roles { Role }
 import ./state { State }

@@ -11,8 +11,8 @@ import server/backend { Tx, User }
 import ../share/puzzle_form { Clue }
 import ../share/solution { Solution }
 import ./account
+import ./dealing
 import ./feedback { Hint }
-import ./pile
 import ./practice
 import ./progress { Progress, Removal }
 import ./roles { Role }
@@ -41,7 +41,7 @@ spec fn is_puzzle_alike(one: State, other: State, user_id: Text, id: Text) -> Bo
       identical(one.puzzles.row(id), other.puzzles.row(id))
         and one.saved_answer(id) is some(first)
         and other.saved_answer(id) is some(second)
-        and pile.have_same_lines(first, second)
+        and dealing.have_same_lines(first, second)
         and is_work_alike(one.saved_work(id, user_id), other.saved_work(id, user_id))
         and is_clue_alike(one, other, user_id, id)
     }
@@ -76,7 +76,7 @@ fn pointer(answer: Solution?, program: [Text]) -> Hint? {
 
 fn decoy(answer: Solution?, saved: Progress?) -> Text? {
   work = try saved
-  pile.next_decoy(try answer, work.removed_lines(), work.latest.program)
+  dealing.next_decoy(try answer, work.removed_lines(), work.latest.program)
 }
 
 // ## Each export
@@ -121,12 +121,12 @@ pub fn board_keeps_secrets(one: State, other: State, user: User, id: Text) -> Pr
       and one.saved_answer(id) is some(answer)
       and other.saved_answer(id) is some(other_answer) {
     prove every seed: Text {
-      if pile.deal(answer, removed, seed) returns dealt
-          and pile.deal(other_answer, removed, seed) returns other_dealt {
+      if dealing.deal(answer, removed, seed) returns dealt
+          and dealing.deal(other_answer, removed, seed) returns other_dealt {
         identical(dealt, other_dealt)
       }
     } by {
-      pile.are_dealt_alike(answer, other_answer, removed, seed)
+      dealing.are_dealt_alike(answer, other_answer, removed, seed)
     }
   }
 
@@ -221,7 +221,7 @@ fn refusal_of_help(user: User, edit db: State, id: Text) -> Refusal? {
   claim if result is none {
     (old db).saved_answer(id) is some(answer)
       and was is some(work)
-      and pile.next_decoy(answer, work.removed_lines(), work.latest.program) is some(line)
+      and dealing.next_decoy(answer, work.removed_lines(), work.latest.program) is some(line)
       and db.saved_work(id, user.id) is some(now)
       and identical(now.latest, work.latest)
       and now.clue_after_try == work.clue_after_try

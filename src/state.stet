@@ -9,8 +9,8 @@ import server/store
 import ../share/puzzle_form { Clue, Task, Title }
 import ../share/search
 import ../share/solution { Solution }
+import ./dealing
 import ./feedback
-import ./pile
 import ./progress { Progress }
 import ./roles { Role }
 

@@ -151,7 +151,7 @@ fn State.has_valid_work(self) -> Bool {
     row.owner == learner_id
       and opened(@answers.get(id)) is some(answer)
       and opened(some(row)) is some(work)
-      and pile.are_all_decoys(answer, work.removed_lines())
+      and dealing.are_all_decoys(answer, work.removed_lines())
       and work.is_solved() == search.accepts(answer, work.latest.program)
   })
 }
@@ -179,8 +179,8 @@ fn removes_only_decoys(answer: Solution, was: Progress?, now: Progress?) -> Bool
       or (now is some(work) and has_lost_only_decoys(answer, work))
       or (was is some(earlier) and not has_lost_only_decoys(answer, earlier)))
 
-  pile.are_all_decoys(answer, now?.removed_lines() else [])
-    or not pile.are_all_decoys(answer, was?.removed_lines() else [])
+  dealing.are_all_decoys(answer, now?.removed_lines() else [])
+    or not dealing.are_all_decoys(answer, was?.removed_lines() else [])
 }
 
 fn is_fairly_judged(answer: Solution, was: Progress?, new_work: Progress?) -> Bool {

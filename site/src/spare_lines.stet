@@ -1,6 +1,6 @@
 // Which lines leave a learner's program when a decoy is removed from her pile.
+import ../../share/pile { Pile }
 import ../../share/solution { copies }
-import ../../src/pile { Pile }
 import ../../src/practice { Verdict }
 import ./program { standing_hint }
 
@@ -30,7 +30,7 @@ pub fn limited_to(program: [Text], pile: Pile, verdict: Verdict?) -> List<Text> 
     }
   }
 
-  // However many lines go, none is above the mark. Those fit, by pile.has_enough_to_begin.
+  // However many lines go, none is above the mark. Those fit, by dealing.has_enough_to_begin.
   claim every at in 0..program.size {
     if is_marked(program, verdict, at) and fits(program[..at], pile) {
       result.starts_with(program[..at])

@@ -1,5 +1,5 @@
+import ../../share/pile { Stack }
 import ../../share/solution { Word, texts }
-import ../../src/pile { Stack }
 
 test "a removed decoy leaves the program, and a needed copy of it stays" {
   pile = Pile {

@@ -1,9 +1,9 @@
 // Where a learner picks lines from the pile, and puts them in order.
 import icons { Icon }
 import extra/sortable { Sortable }
+import ../../share/pile { Pile, Stack }
 import ../../share/solution { copies }
 import ../../src/feedback { Hint }
-import ../../src/pile { Pile, Stack }
 import ../../src/practice { Verdict }
 import ./indentation
 import ./parts { ClueNote }
@@ -135,7 +135,7 @@ pub view Workbench(
 }
 
 fn decoy_count(pile: Pile) -> Text {
-  match pile.stacks.sum(stack => stack.copies) - pile.needed {
+  match pile.size() - pile.needed {
     0 => "You need them all"
     1 => "1 is a decoy"
     count => "{count} are decoys"

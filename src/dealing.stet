@@ -1,50 +1,10 @@
-// The lines that a learner picks from, and the help that makes them fewer.
+// Deals a learner's pile, and chooses the decoys to remove from it.
 //
 // All of this goes by a line's text. So if a decoy is identical to a needed line, removing it only
 // takes away the spare copy, whichever one the learner has picked.
-part pile_proofs
-
 import sha256
+import ../share/pile { are_tidy, copies_in, has_enough, Pile, Stack }
 import ../share/solution { copies, Solution }
-
-// Identical lines are offered together.
-pub data Stack { key line: Text, copies: Int }
-
-// `needed` is the number of lines in a correct program.
-pub data Pile { stacks: List<Stack>, needed: Int }
-
-pub fn Pile.size(self) -> Int { @stacks.sum(stack => stack.copies) }
-
-// How many copies of a line the learner can pick.
-pub spec fn copies_in(stacks: [Stack], line: Text) -> Int {
-  stacks.sum(stack => if stack.line == line { stack.copies } else { 0 })
-}
-
-// No stack is empty, and no two have the same line.
-pub spec fn are_tidy(stacks: [Stack]) -> Bool {
-  stacks.all_distinct(stack => stack.line) and every stack in stacks { stack.copies > 0 }
-}
-
-pub spec fn has_enough(stacks: [Stack], program: [Text]) -> Bool {
-  every line in program { program.count_of(line) <= copies_in(stacks, line) }
-}
-
-pub spec fn Pile.can_make_every_solution(self, answer: Solution) -> Bool {
-  every program: List<Text> {
-    if answer.is_solved_by(program) { has_enough(@stacks, program) }
-  }
-}
-
-// The size is tested first only so that a huge program is refused quickly.
-pub fn Pile.can_make(self, program: [Text]) -> Bool {
-  claim if are_tidy(@stacks) { result == has_enough(@stacks, program) }
-
-  proof fits_in_size(@stacks, program)
-  program.size <= @size()
-    and program.all(
-      line => @stacks.any(it => it.line == line and it.copies >= copies(program, line))
-    )
-}
 
 pub fn are_all_decoys(answer: Solution, removed: [Text]) -> Bool {
   claim result == every line: Text { removed.count_of(line) <= answer.decoys.count_of(line) }
@@ -158,4 +118,20 @@ pub fn next_decoy(answer: Solution, removed: [Text], program: [Text]) -> Text? {
   }
 
   none
+}
+
+// A list that has no more of any line than another is no longer than it.
+proof fn is_no_longer(some_lines: [Text], lines: [Text]) {
+  decreases lines.size
+  claim if every line in some_lines { some_lines.count_of(line) <= lines.count_of(line) } {
+    some_lines.size <= lines.size
+  }
+
+  if lines.last() is some(last)
+      and every line in some_lines { some_lines.count_of(line) <= lines.count_of(line) } {
+    (rest, others) = (some_lines.filter(line => line != last), lines.filter(line => line != last))
+    prove some_lines.size == rest.size + some_lines.count_of(last)
+    prove lines.size == others.size + lines.count_of(last)
+    is_no_longer(rest, others)
+  }
 }
