@@ -15,6 +15,12 @@ pub spec fn copies_in(stacks: [Stack], line: Text) -> Int {
   stacks.sum(stack => if stack.line == line { stack.copies } else { 0 })
 }
 
+pub fn Pile.copies_of(self, line: Text) -> Int {
+  claim result == copies_in(@stacks, line)
+
+  @stacks.sum(stack => if stack.line == line { stack.copies } else { 0 })
+}
+
 // No stack is empty, and no two have the same line.
 pub spec fn are_tidy(stacks: [Stack]) -> Bool {
   stacks.all_distinct(stack => stack.line) and every stack in stacks { stack.copies > 0 }
@@ -28,6 +34,14 @@ pub spec fn Pile.can_make_every_solution(self, answer: Solution) -> Bool {
   every program: List<Text> {
     if answer.is_solved_by(program) { has_enough(@stacks, program) }
   }
+}
+
+// Such a pile has enough for the beginning of any correct program too.
+pub proof fn has_enough_to_begin(pile: Pile, answer: Solution, above: [Text]) {
+  require pile.can_make_every_solution(answer) and answer.can_begin_with(above)
+  claim has_enough(pile.stacks, above)
+
+  solution.beginning_can_be_finished(answer, above)
 }
 
 // The size is tested first only so that a huge program is refused quickly.

@@ -3,7 +3,7 @@
 // All of this goes by a line's text. So if a decoy is identical to a needed line, removing it only
 // takes away the spare copy, whichever one the learner has picked.
 import sha256
-import ../share/pile { are_tidy, copies_in, has_enough, Pile, Stack }
+import ../share/pile { are_tidy, copies_in, Pile, Stack }
 import ../share/solution { copies, Solution }
 
 pub fn are_all_decoys(answer: Solution, removed: [Text]) -> Bool {
@@ -79,14 +79,6 @@ pub spec fn have_same_lines(one: Solution, other: Solution) -> Bool {
 pub proof fn are_dealt_alike(one: Solution, other: Solution, removed: [Text], seed: Str) {
   require have_same_lines(one, other)
   claim identical(deal(one, removed, seed), deal(other, removed, seed))
-}
-
-// So help has no reason to take any of the lines above a pointer out of her program.
-pub proof fn has_enough_to_begin(answer: Solution, removed: [Text], seed: Str, above: [Text]) {
-  require are_all_decoys(answer, removed) and answer.can_begin_with(above)
-  claim has_enough(deal(answer, removed, seed).stacks, above)
-
-  solution.uses_only_needed_lines(answer, above)
 }
 
 // Chooses the next decoy to remove. It's most useful to lose one that the learner fell for, so

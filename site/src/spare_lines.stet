@@ -1,6 +1,6 @@
 // Which lines leave a learner's program when a decoy is removed from her pile.
-import ../../share/pile { Pile }
-import ../../share/solution { copies }
+import ../../share/pile { copies_in, has_enough, has_enough_to_begin, Pile }
+import ../../share/solution { copies, Solution }
 import ../../src/practice { Verdict }
 import ./program { standing_hint }
 
@@ -8,10 +8,10 @@ import ./program { standing_hint }
 // nothing but what she can see, so what it takes tells her no more of the answer.
 pub fn limited_to(program: [Text], pile: Pile, verdict: Verdict?) -> List<Text> {
   claim every line: Text {
-    result.count_of(line) == min(program.count_of(line), max(0, stock(pile, line)))
+    result.count_of(line) == min(program.count_of(line), max(0, copies_in(pile.stacks, line)))
   }
 
-  claim if fits(program, pile) { result == program }
+  claim if has_enough(pile.stacks, program) { result == program }
 
   // With one copy too many, the marked one goes, or else the last, and nothing else changes.
   claim every at, line in program {
@@ -30,30 +30,48 @@ pub fn limited_to(program: [Text], pile: Pile, verdict: Verdict?) -> List<Text> 
     }
   }
 
-  // However many lines go, none is above the mark. Those fit, by dealing.has_enough_to_begin.
+  // However many lines go, none is above the mark, if her pile has enough for those.
   claim every at in 0..program.size {
-    if is_marked(program, verdict, at) and fits(program[..at], pile) {
+    if is_marked(program, verdict, at) and has_enough(pile.stacks, program[..at]) {
       result.starts_with(program[..at])
     }
   }
 
   if verdict is some(it)
       and standing_hint(it, program) is some(:misplaced(at))
-      and copies(program, program[at]) > stock(pile, program[at]) {
+      and copies(program, program[at]) > pile.copies_of(program[at]) {
     return first_copies(program[..at] + program[at + 1..], pile)
   }
 
   first_copies(program, pile)
 }
 
+// Her pile does have enough for the lines above a true pointer, so none of them ever goes. The
+// server's `practice.board` is proved to send such a pile, and `feedback.find_mistake` such a
+// pointer.
+pub proof fn keeps_lines_above_the_mark(
+  answer: Solution,
+  program: [Text],
+  pile: Pile,
+  verdict: Verdict?,
+  at: Size,
+) {
+  require pile.can_make_every_solution(answer)
+  require is_marked(program, verdict, at) and answer.can_begin_with(program[..at])
+  claim if limited_to(program, pile, verdict) returns kept { kept.starts_with(program[..at]) }
+
+  has_enough_to_begin(pile, answer, program[..at])
+}
+
+// Keeps as many copies of each line as the pile has, from the top down.
 fn first_copies(program: [Text], pile: Pile) -> List<Text> {
   claim every line: Text {
-    result.count_of(line) == min(program.count_of(line), max(0, stock(pile, line)))
+    result.count_of(line) == min(program.count_of(line), max(0, copies_in(pile.stacks, line)))
   }
 
-  claim if fits(program, pile) { result == program }
+  claim if has_enough(pile.stacks, program) { result == program }
   claim every at in 0..program.size {
-    if fits(program[..at], pile) { result.starts_with(program[..at]) }
+    if has_enough(pile.stacks, program[..at]) { result.starts_with(program[..at]) }
   }
 
   claim every at in 0..program.size {
@@ -65,12 +83,13 @@ fn first_copies(program: [Text], pile: Pile) -> List<Text> {
   var kept = List<Text>()
   for done, line in program {
     invariant every text: Text {
-      kept.count_of(text) == min(program[..done].count_of(text), max(0, stock(pile, text)))
+      kept.count_of(text)
+        == min(program[..done].count_of(text), max(0, copies_in(pile.stacks, text)))
     }
 
-    invariant if fits(program[..done], pile) { kept == program[..done] }
+    invariant if has_enough(pile.stacks, program[..done]) { kept == program[..done] }
     invariant every at in 0..done {
-      if fits(program[..at], pile) { kept.starts_with(program[..at]) }
+      if has_enough(pile.stacks, program[..at]) { kept.starts_with(program[..at]) }
     }
 
     invariant every at in 0..done {
@@ -79,6 +98,7 @@ fn first_copies(program: [Text], pile: Pile) -> List<Text> {
       }
     }
 
+    // These show that with just one copy too many, only the last copy finds none left.
     prove program[..done].count_of(line) < program.count_of(line)
     prove every at in 0..done {
       if program[at] == line {
@@ -87,32 +107,19 @@ fn first_copies(program: [Text], pile: Pile) -> List<Text> {
     }
 
     prove if is_last_copy(program, done) and has_one_too_many(program, pile, line) {
-      fits(program[..done], pile)
+      has_enough(pile.stacks, program[..done])
     }
 
-    if copies(kept, line) < stock(pile, line) { kept.push(line) }
+    if copies(kept, line) < pile.copies_of(line) { kept.push(line) }
   }
 
   kept
 }
 
-fn stock(pile: Pile, line: Text) -> Int {
-  claim if pile.stacks.all(stack => stack.line != line) {
-    result == 0
-  } else {
-    any stack in pile.stacks { stack.line == line and stack.copies == result }
-  }
-
-  pile.stacks.first_where(stack => stack.line == line)?.copies else 0
-}
-
-spec fn fits(program: [Text], pile: Pile) -> Bool {
-  every line in program { program.count_of(line) <= stock(pile, line) }
-}
-
 spec fn has_one_too_many(program: [Text], pile: Pile, spare: Text) -> Bool {
-  program.count_of(spare) == stock(pile, spare) + 1
-    and every line in program { line == spare or program.count_of(line) <= stock(pile, line) }
+  program.count_of(spare) == copies_in(pile.stacks, spare) + 1 and every line in program {
+    line == spare or program.count_of(line) <= copies_in(pile.stacks, line)
+  }
 }
 
 spec fn is_last_copy(program: [Text], at: Int) -> Bool {
