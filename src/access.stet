@@ -137,7 +137,7 @@ pub fn clue_offer(db: State, user: User, id: Str) -> ClueOffer {
   if work.is_solved() or work.clue_after_try is not none { :shown(clue) } else { :ready }
 }
 
-// For a try or a request for help, which count toward the learner's result.
+// For a try or a removal, which count toward the learner's result.
 pub fn puzzle_in_progress(db: State, user: User, id: Str) -> (SealedAnswer, Progress?) {
   (_, answer) = puzzle_to_solve(db, user, id)
   if is_mentor(user) {

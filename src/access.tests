@@ -10,7 +10,7 @@ import ./people { invited }
 import ./practice
 import ./puzzles
 import ./support/club {
-  ask_for_clue, ask_for_help, board_of, check_each, correct, published, salted,
+  ask_for_clue, ask_for_removal, board_of, check_each, correct, published, salted,
 }
 
 fn with_clue(clue: Clue) -> PuzzleForm { PuzzleForm { ..tea_form(), clue } }
@@ -93,8 +93,11 @@ fn compare_answers(
   })
 }
 
-// Tries and help that are made up are meant to tell her more, so these scenes choose their own.
-const tries_and_help: [Str] = ["POST /_calls/practice/check", "POST /_calls/practice/remove_decoy"]
+// Tries and removals that are made up are meant to tell her more, so these scenes choose their own.
+const tries_and_removals: [Str] = [
+  "POST /_calls/practice/check",
+  "POST /_calls/practice/remove_decoy",
+]
 
 // Her try gets the same pointer in each. But in one, "pour" is too early, and in the other it's a
 // decoy.
@@ -105,7 +108,7 @@ test "a learner can't tell what the constraints or the decoys are" with scenario
     decoys: ["bag in cup", "pour"],
   }
 
-  compare_answers(solution.tea, other_answer, tries_and_help, (ann, id) => check_each(ann, id, [
+  compare_answers(solution.tea, other_answer, tries_and_removals, (ann, id) => check_each(ann, id, [
     correct.reversed(),
   ]))
 }
@@ -118,11 +121,11 @@ test "help and refusals don't tell a learner which decoy is left" with scenarios
     decoys: ["pour", "freeze"],
   }
 
-  compare_answers(solution.tea, other_answer, tries_and_help, (ann, id) => {
-    expect ask_for_help(ann, id) fails _
+  compare_answers(solution.tea, other_answer, tries_and_removals, (ann, id) => {
+    expect ask_for_removal(ann, id) fails _
     check_each(ann, id, [["freeze"]])
-    ask_for_help(ann, id)
-    expect ask_for_help(ann, id) fails _
+    ask_for_removal(ann, id)
+    expect ask_for_removal(ann, id) fails _
     expect check_each(ann, id, [["freeze"]]) fails _
     expect check_each(ann, id, [["pour", "pour"]]) fails _
     expect check_each(ann, id, [["add salt", "add salt"]]) fails _
@@ -130,8 +133,8 @@ test "help and refusals don't tell a learner which decoy is left" with scenarios
   })
 }
 
-// Both accept the same programs, so no try or help is let off. A mentor would be told that "pour"
-// came before "bag in cup" in one, and before "boil kettle" in the other.
+// Both accept the same programs, so no try or removal is let off. A mentor would be told that
+// "pour" came before "bag in cup" in one, and before "boil kettle" in the other.
 test "no try tells a learner how the mentor wrote the constraints" with scenarios {
   set_time_limit(5m)
   steps = [
@@ -143,7 +146,7 @@ test "no try tells a learner how the mentor wrote the constraints" with scenario
 
   compare_answers(solution.tea, Solution { ..solution.tea, steps }, [], (ann, id) => {
     check_each(ann, id, [["boil kettle"], correct.reversed()])
-    ask_for_help(ann, id)
+    ask_for_removal(ann, id)
     check_each(ann, id, [["pour"]])
   })
 }
@@ -152,13 +155,18 @@ test "no try tells a learner how the mentor wrote the constraints" with scenario
 // one.
 test "a learner can't tell that there are blocks until a check's outcome differs" with scenarios {
   set_time_limit(5m)
-  compare_answers(two_loops, Solution { ..two_loops, blocks: [] }, tries_and_help, (ann, id) => {
-    for numbers in [[1, 2, 4, 5, 3], [1, 5, 2, 3, 4, 6], [4, 5, 6, 1, 2, 3]] {
-      check_each(ann, id, [lines_at(two_loops, numbers)])
-      _ = board_of(ann, id)
-      expect ask_for_help(ann, id) fails _
-    }
-  })
+  compare_answers(
+    two_loops,
+    Solution { ..two_loops, blocks: [] },
+    tries_and_removals,
+    (ann, id) => {
+      for numbers in [[1, 2, 4, 5, 3], [1, 5, 2, 3, 4, 6], [4, 5, 6, 1, 2, 3]] {
+        check_each(ann, id, [lines_at(two_loops, numbers)])
+        _ = board_of(ann, id)
+        expect ask_for_removal(ann, id) fails _
+      }
+    },
+  )
 }
 
 test "a learner can't tell what another has tried, or whether she had help" with scenarios {
@@ -168,7 +176,7 @@ test "a learner can't tell what another has tried, or whether she had help" with
     check_each(bo, id, [salted])
     _ = worlds.secretly(owner: ann, outsiders: [bo, anonymous()], () => {
       check_each(ann, id, [salted])
-      ask_for_help(ann, id)
+      ask_for_removal(ann, id)
       ask_for_clue(ann, id)
       ann.post_call(Server.practice.check(id, correct))
     })
@@ -189,7 +197,7 @@ test "a learner who is stuck can't tell what the clue says until she asks" with 
   asking_or_solving: [Str] = ["POST /_calls/practice/show_clue", "POST /_calls/practice/check"]
   compare(with_clue("Water first."), with_clue("Pour last."), asking_or_solving, (ann, id) => {
     check_each(ann, id, [salted])
-    ask_for_help(ann, id)
+    ask_for_removal(ann, id)
     check_each(ann, id, [correct.reversed()])
   })
 }

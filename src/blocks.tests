@@ -9,7 +9,7 @@ import ./feedback { Hint }
 import ./main { play }
 import ./puzzles
 import ./results
-import ./support/club { ask_for_help, board_of, check_each, published }
+import ./support/club { ask_for_removal, board_of, check_each, published }
 import ./support/screens { pick }
 
 with scenarios, test_tabs
@@ -83,7 +83,7 @@ test "help leaves a copy for the block, and one for outside it" {
     expect board_of(ann, id).latest?.hint == Hint.misplaced(2)
     expect mistakes_at(id) == ["Put clap inside the block repeat 2 times:"]
 
-    ask_for_help(ann, id)
+    ask_for_removal(ann, id)
     stacks = board_of(ann, id).pile.stacks
     expect stacks.first_where(stack => stack.line == "clap")?.copies == 2
     check_each(ann, id, [["repeat 2 times:", "clap", "end repeat", "clap"]])

@@ -12,7 +12,7 @@ import ./progress { Standing }
 import ./puzzles
 import ./results
 import ./support/club {
-  ask_for_clue, ask_for_help, board_of, check_each, kettle_clue, kettle_form, kettle_lines,
+  ask_for_clue, ask_for_removal, board_of, check_each, kettle_clue, kettle_form, kettle_lines,
   published, saved_form,
 }
 import ./support/screens { marked_numbers, pick, program, table_column }
@@ -301,7 +301,7 @@ test "a learner who has had a decoy removed isn't warned again" {
   play(() => {
     id = published(kettle_form())
     ann = stuck("ann", id)
-    ask_for_help(ann, id)
+    ask_for_removal(ann, id)
     tab = ann.open_tab("/puzzles/{id}")
     tab.click("Show the clue")
     expect shows_only(tab, kettle_clue)
@@ -402,7 +402,7 @@ test "mentors see who asked for the clue, and after which try" {
     id = published(kettle_form())
     (ann, bo, cy) = (stuck("ann", id), stuck("bo", id), stuck("cy", id))
     ask_for_clue(ann, id)
-    ask_for_help(ann, id)
+    ask_for_removal(ann, id)
     ask_for_clue(bo, id)
     check_each(bo, id, [["boil", "pour"]])
     ask_for_clue(bo, id)

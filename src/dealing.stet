@@ -19,7 +19,7 @@ pub fn deal(answer: Solution, removed: [Text], seed: Str) -> Pile {
       == max(0, answer.copies_needed(line) + answer.decoys.count_of(line) - removed.count_of(line))
   }
 
-  // However much help there has been, she can still make every correct program.
+  // However many decoys have gone, she can still make every correct program.
   claim if are_all_decoys(answer, removed) { result.can_make_every_solution(answer) }
 
   prove every program: List<Text> {

@@ -9,7 +9,7 @@ import ./main { play }
 import ./practice
 import ./puzzles
 import ./support/club {
-  ask_for_clue, ask_for_help, busy_club, check_each, correct, kettle_form, kettle_lines,
+  ask_for_clue, ask_for_removal, busy_club, check_each, correct, kettle_form, kettle_lines,
   poured_early, published, published_chain, salted,
 }
 import ./support/screens { pick, pointed_out, program, table_column }
@@ -93,7 +93,7 @@ fn kettle_with_each_help() -> Text {
   (ann, bo, cy, di) = (joined("ann"), joined("bo"), joined("cy"), joined("di"))
   for line in ["stir", "fill"] {
     for learner in [ann, bo, cy, di] { check_each(learner, id, [[line]]) }
-    for learner in [ann, bo] { ask_for_help(learner, id) }
+    for learner in [ann, bo] { ask_for_removal(learner, id) }
   }
 
   for learner in [ann, di] { ask_for_clue(learner, id) }
@@ -299,7 +299,7 @@ test "what's said of a line is true, however many copies are needed, offered and
     // A line is only called a decoy once the last copy has gone.
     for removals in 1..=2 {
       check_each(ann, id, [if removals == 1 { ["hop"] } else { ["rest"] }])
-      ask_for_help(ann, id)
+      ask_for_removal(ann, id)
       label = if needed == 0 and removals == 2 { "Decoy removed" } else { "One copy removed" }
       expect ann.open_tab("/puzzles/{id}").texts(css(".removed small"))
         == List.filled(removals, Text(label))
@@ -311,7 +311,7 @@ test "help is shown among a learner's tries, even if the try that earned it wasn
   play(() => {
     (id, ann) = (published(), joined("ann"))
     for _ in 0..51 { check_each(ann, id, [poured_early, salted]) }
-    ask_for_help(ann, id)
+    ask_for_removal(ann, id)
     check_each(ann, id, [correct])
     tab = signed_in("admin").open_tab("/puzzles/{id}/results")
     tab.click("See ann's tries")

@@ -32,7 +32,7 @@ export query list(user: User, db: State) -> List<Card> {
 // A program that has been checked. It's correct if there's no hint.
 pub data Verdict { program: List<Text>, hint: Hint? }
 
-pub type HelpOffer = ready | after_next_try | no_decoys_left
+pub type RemovalOffer = ready | after_next_try | no_decoys_left
 
 pub data Board {
   title: Text,
@@ -42,7 +42,8 @@ pub data Board {
   tries: Int,
   latest: Verdict?,
   removed: List<Text>,
-  help: HelpOffer,
+  // This is only about removals. It keeps its name for the pages that are open during an upgrade.
+  help: RemovalOffer,
   clue: ClueOffer,
   has_asked_for_clue: Bool,
 }
@@ -84,16 +85,16 @@ export query board(user: User, db: State, id: Text) -> Board {
     tries: work?.latest.number else 0,
     latest: work.map(it => Verdict { program: it.latest.program, hint: it.latest.mistake?.hint() }),
     removed,
-    help: help_offer(
+    help: removal_offer(
       has_decoys: dealt.size() > dealt.needed,
-      is_earned: work?.has_earned_help() == true,
+      is_earned: work?.has_earned_removal() == true,
     ),
     clue: access.clue_offer(db, user, id),
     has_asked_for_clue: work?.clue_after_try is not none,
   }
 }
 
-table help_offer(has_decoys: Bool, is_earned: Bool) -> HelpOffer {
+table removal_offer(has_decoys: Bool, is_earned: Bool) -> RemovalOffer {
   false | _     => :no_decoys_left
   true  | false => :after_next_try
   true  | true  => :ready
@@ -129,12 +130,12 @@ export mutation check(user: User, edit db: State, edit tx: Tx, id: Text, program
 }
 
 export mutation remove_decoy(user: User, edit db: State, id: Text) {
-  // Help is always recorded, so the puzzle can no longer count as unaided.
+  // A removal is always recorded, so the puzzle can no longer count as unaided.
   claim if succeeds {
     db.saved_work(id, user.id) is some(now) and not now.removals.is_empty()
   }
 
-  // She's given help just when her latest try is wrong, has had none yet, and a decoy is left.
+  // She's given one just when her latest try is wrong, has had none yet, and a decoy is left.
   spec is_due = (old db).puzzles.row(id)?.is_published == true
     and user.role < Role.mentor.rank()
     and (old db).saved_answer(id) is some(its)
@@ -148,7 +149,7 @@ export mutation remove_decoy(user: User, edit db: State, id: Text) {
   var work = saved else fail calls.invalid("Have a try first. Then you can ask for help.")
   line = answer.next_decoy(work.removed_lines(), work.latest.program)
     else fail calls.invalid("There are no decoys left. Every line is needed.")
-  if not work.has_earned_help() {
+  if not work.has_earned_removal() {
     fail calls.invalid("A decoy has just been removed. Have another try before you ask again.")
   }
 

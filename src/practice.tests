@@ -7,7 +7,7 @@ import ./account { join_by_form, joined, signed_in }
 import ./main { play }
 import ./puzzles
 import ./support/club {
-  ask_for_help, board_of, check_each, correct, poured_early, published, salted,
+  ask_for_removal, board_of, check_each, correct, poured_early, published, salted,
 }
 
 test "a learner joins a club that has no puzzles, and signs out" with scenarios, test_tabs {
@@ -34,18 +34,18 @@ test "a wrong try gets a hint, and the puzzle can still be solved unaided" with 
 test "each wrong try earns one removal, until only needed lines are left" with scenarios {
   play(() => {
     (id, ann) = (published(), joined("ann"))
-    expect ask_for_help(ann, id) fails e and e.message.starts_with("Have a try first.")
+    expect ask_for_removal(ann, id) fails e and e.message.starts_with("Have a try first.")
     check_each(ann, id, [salted])
-    ask_for_help(ann, id)
+    ask_for_removal(ann, id)
     expect board_of(ann, id).removed == ["add salt"] and board_of(ann, id).help is :after_next_try
-    expect ask_for_help(ann, id) fails e and e.message.contains("Have another try")
+    expect ask_for_removal(ann, id) fails e and e.message.contains("Have another try")
     expect check_each(ann, id, [["add salt"]]) fails e and e.message.contains("no longer in")
 
     check_each(ann, id, [poured_early])
-    ask_for_help(ann, id)
+    ask_for_removal(ann, id)
     check_each(ann, id, [["pour"]])
     expect board_of(ann, id).help is :no_decoys_left
-    expect ask_for_help(ann, id) fails e and e.message.starts_with("There are no decoys left.")
+    expect ask_for_removal(ann, id) fails e and e.message.starts_with("There are no decoys left.")
     expect board_of(ann, id).pile.stacks.map(stack => stack.line).sorted() == correct.sorted()
   })
 }
@@ -54,7 +54,7 @@ test "help still counts after a restart, hiding the puzzle or solving it again" 
   play(() => {
     (id, ann, admin) = (published(), joined("ann"), signed_in("admin"))
     check_each(ann, id, [salted])
-    ask_for_help(ann, id)
+    ask_for_removal(ann, id)
     kill()
     start([])
     admin.send(Server.puzzles.set_published(id, false))

@@ -1,5 +1,6 @@
 // One learner's work on one puzzle. Her result isn't saved, but follows from her tries and her
 // help.
+import ../share/help
 import ./feedback { Mistake }
 
 // Tries are numbered from 1. A correct one has no mistake.
@@ -33,7 +34,8 @@ pub fn standing_of(progress: Progress?) -> Standing {
 
   some(work) = progress else return :untried
   if not work.is_solved() { return :trying }
-  if work.removals.is_empty() and work.clue_after_try is none { :unaided } else { :helped }
+  has_asked_for_clue = work.clue_after_try is not none
+  if help.has_had_any(work.removals.size, has_asked_for_clue) { :helped } else { :unaided }
 }
 
 pub fn Progress.is_solved(self) -> Bool { @latest.mistake is none }
@@ -62,7 +64,7 @@ pub fn Progress.removed_lines(self) -> List<Text> {
 }
 
 // Each wrong try earns one removal, and she can't save them up.
-pub fn Progress.has_earned_help(self) -> Bool {
+pub fn Progress.has_earned_removal(self) -> Bool {
   not @is_solved() and @removals.last()?.after_try != @latest.number
 }
 

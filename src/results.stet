@@ -3,6 +3,7 @@ import calls
 import fields
 import server/backend { Staff, User }
 import server/members { Member }
+import ../share/help
 import ./access
 import ./account
 import ./common_mistakes { CommonMistake, Slip }
@@ -97,7 +98,7 @@ pub data LearnerResult {
   tries: Int,
   decoys_removed: Int,
   has_asked_for_clue: Bool,
-  help_used: Int,  // Each decoy counts as one, and so does the clue.
+  help_used: Int,
   last_try: Moment?,
 }
 
@@ -157,7 +158,7 @@ fn results_for(db: State, mentor: Staff, id: Text, club: [Member]) -> Results {
         tries: work?.latest.number else 0,
         decoys_removed,
         has_asked_for_clue,
-        help_used: decoys_removed + Int(has_asked_for_clue),
+        help_used: help.amount(decoys_removed, has_asked_for_clue),
         last_try: work?.latest.at,
       }
     }),

@@ -194,8 +194,8 @@ fn refusal_of_check(
   none
 }
 
-// The same goes for help. All that she learns is the decoy that was removed.
-pub fn help_keeps_secrets(
+// The same goes for a removal. All that she learns is the decoy that was removed.
+pub fn remove_decoy_keeps_secrets(
   edit one: State,
   edit other: State,
   user: User,
@@ -205,8 +205,8 @@ pub fn help_keeps_secrets(
   claim result
 
   prove is_puzzle_alike(one, other, user.id, id)
-  first = refusal_of_help(user, edit one, id)
-  second = refusal_of_help(user, edit other, id)
+  first = refusal_of_removal(user, edit one, id)
+  second = refusal_of_removal(user, edit other, id)
   prove identical(first, second)
   spec is_told_apart = first is none
     and decoy((old one).saved_answer(id), (old one).saved_work(id, user.id))
@@ -215,7 +215,7 @@ pub fn help_keeps_secrets(
   proof_only(identical(first, second) and (is_told_apart or look_alike(one, other, user)))
 }
 
-fn refusal_of_help(user: User, edit db: State, id: Text) -> Refusal? {
+fn refusal_of_removal(user: User, edit db: State, id: Text) -> Refusal? {
   spec was = (old db).saved_work(id, user.id)
   claim if result is not none { identical(db.saved_work(id, user.id), was) }
   claim if result is none {

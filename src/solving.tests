@@ -6,7 +6,7 @@ import ./account { joined, sign_in_by_form, signed_in }
 import ./main { play }
 import ./puzzles
 import ./support/club {
-  ask_for_help, check_each, correct, poured_early, published, published_chain, published_sample,
+  ask_for_removal, check_each, correct, poured_early, published, published_chain, published_sample,
   salted,
 }
 import ./support/screens { carry, pick, pointed_out, program }
@@ -102,7 +102,7 @@ test "an open puzzle follows help from another device, and goes if a mentor hide
     (id, ann) = (published(), joined("ann"))
     check_each(ann, id, [salted])
     tab = ann.open_tab("/puzzles/{id}")
-    ask_for_help(ann, id)
+    ask_for_removal(ann, id)
     expect becomes_true(15s, () => program(tab) == correct)
     signed_in("admin").send(Server.puzzles.set_published(id, false))
     expect becomes_true(15s, () => tab.has_text(css("body"), "A mentor may have hidden"))
@@ -114,7 +114,7 @@ test "the first screen shows how far a learner has got, and where to go next" {
     (ids, ann) = (List.filled_by(5, _ => published()), joined("ann"))
     check_each(ann, ids[1], [salted, poured_early])
     check_each(ann, ids[2], [salted])
-    ask_for_help(ann, ids[2])
+    ask_for_removal(ann, ids[2])
     for id in ids[2..] { check_each(ann, id, [correct]) }
     check_each(joined("bo"), ids[0], [correct])
 
@@ -314,7 +314,7 @@ test "help that takes a spare copy doesn't call the needed line a decoy" {
   play(() => {
     (id, ann) = (published_chain(["hop", "rest"], decoy_texts: ["hop"]), joined("ann"))
     check_each(ann, id, [["rest", "hop"]])
-    ask_for_help(ann, id)
+    ask_for_removal(ann, id)
     tab = ann.open_tab("/puzzles/{id}")
     expect tab.texts(css(".removed small")) == ["One copy removed"]
   })
@@ -396,7 +396,7 @@ test "she keeps hold of a line while help takes an identical one" {
     check_each(ann, id, [["hop", "rest", "hop", "turn", "hop"]])
     tab = ann.open_tab("/puzzles/{id}")
     tab.press_in(in_line(2, " [aria-label='Move hop']"), "space")
-    ask_for_help(ann, id)
+    ask_for_removal(ann, id)
     expect becomes_true(15s, () => tab.is_visible("4 of 4 lines"))
     for key in ["up", "up", "space"] { tab.press(key) }
     expect program(tab) == ["hop", "rest", "turn", "hop"]

@@ -3,7 +3,7 @@
 // later rule could hide its loss.
 import ../share/solution
 import ./feedback { Mistake }
-import ./progress { Removal, right_try, Try, with_clue, with_help, with_try, wrong_try }
+import ./progress { Removal, right_try, Try, with_clue, with_removal, with_try, wrong_try }
 
 const tea = Puzzle { title: "Tea", task: "Make tea." }
 
@@ -88,12 +88,12 @@ test "only a learner can change her work, and none is erased" {
 
 test "help is never forgotten, and a result is final" {
   rule = "help is never forgotten, and a result is final"
-  helped = with_help(wrong_try(none))
+  helped = with_removal(wrong_try(none))
   expect broken_going(helped, right_try(helped)) is none
   expect broken_going(helped, each(wrong_try(none), right_try(wrong_try(none)))) == rule
   expect broken_going(right_try(helped), each(right_try(none), wrong_try(right_try(helped))))
     == rule
-  expect broken_going(right_try(none), with_help(right_try(none))) == rule
+  expect broken_going(right_try(none), with_removal(right_try(none))) == rule
 }
 
 test "asking for the clue is never forgotten or moved, and can't follow a result" {
@@ -116,9 +116,9 @@ test "a clue is asked for after a try, if there is one" {
 }
 
 test "help never removes a needed line" {
-  work = wrong_try(with_help(wrong_try(none), "freeze"), "fill kettle")
-  expect broken_going(work, with_help(work, "add salt")) is none
-  expect broken_going(work, with_help(work, each("pour", "freeze")))
+  work = wrong_try(with_removal(wrong_try(none), "freeze"), "fill kettle")
+  expect broken_going(work, with_removal(work, "add salt")) is none
+  expect broken_going(work, with_removal(work, each("pour", "freeze")))
     == "help never removes a needed line"
 }
 
@@ -203,10 +203,10 @@ test "the first 99 tries are kept, and after those only the latest" {
 test "a wrong try earns at most one removal" {
   rule = "a wrong try earns at most one removal"
   work = wrong_try(none)
-  helped = with_help(work, "freeze")
+  helped = with_removal(work, "freeze")
   expect broken_going(work, helped) is none
   expect broken_going(none, helped) == rule
-  expect broken_going(each(work, helped), with_help(helped, "add salt")) == rule
+  expect broken_going(each(work, helped), with_removal(helped, "add salt")) == rule
   expect broken_going(work, Progress {
     ..work,
     removals: [Removal { line: "freeze", after_try: 7 }],
@@ -216,13 +216,13 @@ test "a wrong try earns at most one removal" {
 test "a server doesn't start on work that's another's, misjudged or short of a needed line" {
   var db = State {}
   db.put_puzzle("tea", tea, solution.tea)
-  put_work(edit db, "ann", right_try(with_help(wrong_try(none))))
+  put_work(edit db, "ann", right_try(with_removal(wrong_try(none))))
   expect db.has_valid_work()
 
   (key, row) = each(
     (("tea", "bo"), Private("ann", wrong_try(none))),
     (("gone", "bo"), Private("bo", wrong_try(none))),
-    (("tea", "bo"), Private("bo", with_help(wrong_try(none), "pour"))),
+    (("tea", "bo"), Private("bo", with_removal(wrong_try(none), "pour"))),
     (("tea", "bo"), Private("bo", with_try(none, ["pour"], none, Moment.epoch()))),
   )
 

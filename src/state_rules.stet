@@ -74,7 +74,7 @@ pub State is saved_state.Stored {
     proved require kept_tries
 
     only_earned =
-      work.all_changes(before.work, (_, was, now) => is_help_earned(opened(was), opened(now)))
+      work.all_changes(before.work, (_, was, now) => is_removal_earned(opened(was), opened(now)))
     kept_pace = tx.keeps_rule("a wrong try earns at most one removal", only_earned)
     proved require kept_pace
 
@@ -218,7 +218,7 @@ fn keeps_tries(old_work: Progress?, new_work: Progress?, time: Moment) -> Bool {
 }
 
 // A new removal is put down to her latest try, which can't have had one already.
-fn is_help_earned(old_work: Progress?, new_work: Progress?) -> Bool {
+fn is_removal_earned(old_work: Progress?, new_work: Progress?) -> Bool {
   now = new_work else return true
   was = old_work else return now.removals.is_empty()
   if now.removals.size <= was.removals.size { return true }

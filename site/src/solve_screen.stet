@@ -3,6 +3,7 @@ import icons { Icon }
 import json { Json }
 import storage
 import widgets/dialog
+import ../../share/help
 import ../../src/account
 import ../../src/practice { Board, Verdict }
 import ./layout { Shell }
@@ -31,8 +32,8 @@ view SolveScreen(id: Text) at "/puzzles/{id}" in Shell {
     if @unchecked.value == sent { @unchecked.set(Unchecked {}) }
   }
 
-  // Which line help takes depends on the mark, so that's saved before a later try can move it.
-  task settle_help {
+  // Which line a removal takes depends on the mark, so that's saved before a later try can move it.
+  task settle_removal {
     restart on @board.removed
 
     picked = @unchecked.value.program else return
@@ -87,8 +88,7 @@ fn shown_clue(board: Board) -> Text? {
 view HelpButtons(id: Text, board: Board) {
   // Her first help costs her "unaided", so it's the only one that she's asked about.
   fn is_sure(question: Text, effect: Text, accept: Text) -> Bool {
-    not board.removed.is_empty()
-      or board.has_asked_for_clue
+    help.has_had_any(board.removed.size, board.has_asked_for_clue)
       or await dialog.confirm(
         question,
         detail: "{effect} When you finish, the puzzle will count as solved with help.",
@@ -110,11 +110,13 @@ view HelpButtons(id: Text, board: Board) {
     }
   }
 
+  removal = board.help
+
   if board.clue is :ready { <ClueButton on.click={await show_clue()}/> }
-  if board.tries > 0 and board.help is not :no_decoys_left {
-    <button disabled={board.help is not :ready} on.click={await remove_decoy()}>
+  if board.tries > 0 and removal is not :no_decoys_left {
+    <button disabled={removal is not :ready} on.click={await remove_decoy()}>
       <Icon name={icons.life_buoy}/>
-      if board.help is :ready { "Remove a decoy" } else { "Try again for more help" }
+      if removal is :ready { "Remove a decoy" } else { "Try again for more help" }
     </button>
   }
 }

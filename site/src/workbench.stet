@@ -28,7 +28,7 @@ pub view Workbench(
   var last_rows = List<Row>()
   live placed = rows(@lines, earlier: @last_rows)
 
-  // Help, or another tab, can change her program too.
+  // A removal, or another tab, can change her program too.
   task remember_rows {
     restart on @placed
 

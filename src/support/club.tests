@@ -65,7 +65,9 @@ pub fn check_each(learner: TestClient, id: Str, programs: [List<Text>]) {
   for program in programs { learner.send(Server.practice.check(id, program)) }
 }
 
-pub fn ask_for_help(learner: TestClient, id: Str) { learner.send(Server.practice.remove_decoy(id)) }
+pub fn ask_for_removal(learner: TestClient, id: Str) {
+  learner.send(Server.practice.remove_decoy(id))
+}
 
 pub fn ask_for_clue(learner: TestClient, id: Str) { learner.send(Server.practice.show_clue(id)) }
 
@@ -76,7 +78,7 @@ pub fn busy_club() -> Text {
   check_each(joined("ann"), id, [poured_early, correct])
   bo = joined("bo")
   check_each(bo, id, [salted])
-  ask_for_help(bo, id)
+  ask_for_removal(bo, id)
   check_each(bo, id, [poured_early, correct])
   check_each(joined("cy"), id, [["freeze"], poured_early, ["bag in cup", "freeze"], ["pour"]])
   check_each(joined("di"), other_id, [correct])

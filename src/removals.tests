@@ -12,7 +12,8 @@ const step = "step forward"
 const to_the_gem: List<Text> = [step, step, "turn left", step, step, "pick up the gem"]
 const too_far: List<Text> = [step, step, step, "turn left", step, step, "pick up the gem"]
 
-fn take_help(tab: BrowserTab) {
+// She's only asked to confirm her first help.
+fn remove_first_decoy(tab: BrowserTab) {
   tab.click("Remove a decoy")
   tab.click("Remove it")
 }
@@ -24,7 +25,7 @@ test "help takes the step too many, and leaves a correct walk to the gem" {
     pick(tab, too_far)
     tab.click("Check my program")
     expect marked_numbers(tab) == ["3"]
-    take_help(tab)
+    remove_first_decoy(tab)
     expect program(tab) == to_the_gem and marked_numbers(tab).is_empty()
     tab.reload()
     for screen in [tab, ann.open_tab("/puzzles/{id}", browser: "phone")] {
@@ -42,33 +43,33 @@ test "help takes the step too many, and leaves a correct walk to the gem" {
 }
 
 // Checks a program that's wrong at line 1, and has the spare "pour" removed.
-fn helped_at_kettle(lines: List<Text>) -> BrowserTab {
+fn after_removal_at_kettle(lines: List<Text>) -> BrowserTab {
   (id, ann) = (published(kettle_form(decoys: ["pour"])), joined("ann"))
   check_each(ann, id, [lines])
   tab = ann.open_tab("/puzzles/{id}")
   expect marked_numbers(tab) == ["1"] and tab.is_visible("1 is a decoy")
-  take_help(tab)
+  remove_first_decoy(tab)
   expect tab.is_visible("You need them all")
   tab
 }
 
 test "help takes the copy that's marked" {
   play(() => {
-    tab = helped_at_kettle(["pour", "fill", "boil", "pour"])
+    tab = after_removal_at_kettle(["pour", "fill", "boil", "pour"])
     expect program(tab) == ["fill", "boil", "pour"] and marked_numbers(tab).is_empty()
   })
 }
 
 test "help takes the last copy if none is marked" {
   play(() => {
-    tab = helped_at_kettle(["boil", "pour", "fill", "pour"])
+    tab = after_removal_at_kettle(["boil", "pour", "fill", "pour"])
     expect program(tab) == ["boil", "pour", "fill"] and marked_numbers(tab) == ["1"]
   })
 }
 
 test "help leaves a program that her pile can still make" {
   play(() => {
-    tab = helped_at_kettle(["pour", "fill", "boil"])
+    tab = after_removal_at_kettle(["pour", "fill", "boil"])
     expect program(tab) == ["pour", "fill", "boil"] and marked_numbers(tab) == ["1"]
   })
 }
@@ -80,7 +81,7 @@ test "help goes by the mark on her screen, if she has changed her program since 
     tab = ann.open_tab("/puzzles/{id}")
     tab.click("Move down line 1, pour")
     expect marked_numbers(tab).is_empty()
-    take_help(tab)
+    remove_first_decoy(tab)
     expect program(tab) == ["fill", "pour", "boil"]
   })
 }
@@ -91,7 +92,7 @@ test "a later try on another device doesn't change which line help took" {
     check_each(ann, id, [too_far])
     tab = ann.open_tab("/puzzles/{id}")
     tab.click("Pick turn right")
-    take_help(tab)
+    remove_first_decoy(tab)
     expect program(tab) == to_the_gem + ["turn right"]
     check_each(ann, id, [["turn left"]])
     tab.reload()
@@ -104,7 +105,7 @@ test "a program that only help has changed gives way to a later try on another d
     (id, ann) = (published_sample("Fetch the gem"), joined("ann"))
     check_each(ann, id, [too_far])
     tab = ann.open_tab("/puzzles/{id}")
-    take_help(tab)
+    remove_first_decoy(tab)
     check_each(ann, id, [["turn left"]])
     tab.reload()
     expect program(tab) == ["turn left"]
@@ -121,7 +122,7 @@ test "a device that missed two removals loses both lines when she comes back to 
     phone = ann.open_tab("/puzzles/{id}", browser: "phone")
     pick(phone, ["stir"])
     phone.click("Check my program")
-    take_help(phone)
+    remove_first_decoy(phone)
     pick(phone, ["fill"])
     phone.click("Check my program")
     phone.click("Remove a decoy")
