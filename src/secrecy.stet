@@ -82,11 +82,16 @@ fn decoy(answer: Solution?, saved: Progress?) -> Text? {
 // ## Each export
 // `fails nothing` makes sure that refusals are caught, and compared too.
 
-type Refusal = call(CallError) | server(error.Error)
-type Outcome<T, E> = replied(T) | refused(E)
+// An export refuses with a CallError, and a mutation can also pass on the store's own error.
+type Outcome<T> = replied(T) | refused(CallError) | not_saved(error.Error)
 
-fn outcome<T, E>(call: fn() -> T fails E) -> Outcome<T, E> {
-  :replied(call() catch failure { return :refused(failure) })
+fn outcome<T>(call: fn() -> T fails CallError | error.Error) -> Outcome<T> {
+  :replied(call() catch failure {
+    return match failure {
+      CallError(e) => :refused(e)
+      error.Error(e) => :not_saved(e)
+    }
+  })
 }
 
 pub fn me_keeps_secrets(one: State, other: State, user: User) -> ProofOnly<Bool> fails nothing {
@@ -149,10 +154,10 @@ pub fn check_keeps_secrets(
   claim result
 
   prove is_puzzle_alike(one, other, user.id, id)
-  first = refusal_of_check(user, edit one, edit tx, id, program)
-  second = refusal_of_check(user, edit other, edit tx, id, program)
+  first = outcome_of_check(user, edit one, edit tx, id, program)
+  second = outcome_of_check(user, edit other, edit tx, id, program)
   prove identical(first, second)
-  spec is_told_apart = first is none
+  spec is_told_apart = first is :replied(_)
     and (one.saved_work(id, user.id)?.latest.mistake?.hint()
         != other.saved_work(id, user.id)?.latest.mistake?.hint()
       or not is_clue_alike(one, other, user.id, id))
@@ -160,17 +165,18 @@ pub fn check_keeps_secrets(
   proof_only(identical(first, second) and (is_told_apart or look_alike(one, other, user)))
 }
 
-// The pointer that's saved comes from the answer and her program alone.
-fn refusal_of_check(
+// This is only here for its claims, which tell the proof above just what a check saves. The pointer
+// comes from the answer and her program alone.
+fn outcome_of_check(
   user: User,
   edit db: State,
   edit tx: Tx,
   id: Text,
   program: List<Text>,
-) -> Refusal? {
+) -> Outcome<()> {
   spec was = (old db).saved_work(id, user.id)
-  claim if result is not none { identical(db.saved_work(id, user.id), was) }
-  claim if result is none {
+  claim if result is not :replied(_) { identical(db.saved_work(id, user.id), was) }
+  claim if result is :replied(_) {
     (old db).saved_answer(id) is some(answer)
       and db.saved_work(id, user.id) is some(now)
       and identical(now.removals, was?.removals else [])
@@ -184,14 +190,7 @@ fn refusal_of_check(
       }
   }
 
-  practice.check(user, edit db, edit tx, id, program) catch refusal {
-    return match refusal {
-      CallError(e) => Refusal.call(e)
-      error.Error(e) => Refusal.server(e)
-    }
-  }
-
-  none
+  outcome(() => practice.check(user, edit db, edit tx, id, program))
 }
 
 // The same goes for a removal. All that she learns is the decoy that was removed.
@@ -205,20 +204,21 @@ pub fn remove_decoy_keeps_secrets(
   claim result
 
   prove is_puzzle_alike(one, other, user.id, id)
-  first = refusal_of_removal(user, edit one, id)
-  second = refusal_of_removal(user, edit other, id)
+  first = outcome_of_removal(user, edit one, id)
+  second = outcome_of_removal(user, edit other, id)
   prove identical(first, second)
-  spec is_told_apart = first is none
+  spec is_told_apart = first is :replied(_)
     and decoy((old one).saved_answer(id), (old one).saved_work(id, user.id))
       != decoy((old other).saved_answer(id), (old other).saved_work(id, user.id))
   prove is_told_apart or is_puzzle_alike(one, other, user.id, id)
   proof_only(identical(first, second) and (is_told_apart or look_alike(one, other, user)))
 }
 
-fn refusal_of_removal(user: User, edit db: State, id: Text) -> Refusal? {
+// This too is only here for its claims.
+fn outcome_of_removal(user: User, edit db: State, id: Text) -> Outcome<()> {
   spec was = (old db).saved_work(id, user.id)
-  claim if result is not none { identical(db.saved_work(id, user.id), was) }
-  claim if result is none {
+  claim if result is not :replied(_) { identical(db.saved_work(id, user.id), was) }
+  claim if result is :replied(_) {
     (old db).saved_answer(id) is some(answer)
       and was is some(work)
       and dealing.next_decoy(answer, work.removed_lines(), work.latest.program) is some(line)
@@ -228,14 +228,7 @@ fn refusal_of_removal(user: User, edit db: State, id: Text) -> Refusal? {
       and identical(now.removals, work.removals + [Removal { line, after_try: work.latest.number }])
   }
 
-  practice.remove_decoy(user, edit db, id) catch refusal {
-    return match refusal {
-      CallError(e) => Refusal.call(e)
-      error.Error(e) => Refusal.server(e)
-    }
-  }
-
-  none
+  outcome(() => practice.remove_decoy(user, edit db, id))
 }
 
 // And for the clue. All that she learns is its words.
@@ -249,21 +242,10 @@ pub fn show_clue_keeps_secrets(
   claim result
 
   prove is_puzzle_alike(one, other, user.id, id)
-  first = refusal_of_clue(user, edit one, id)
-  second = refusal_of_clue(user, edit other, id)
-  spec is_told_apart = first is none and one.saved_clue(id) != other.saved_clue(id)
+  first = outcome(() => practice.show_clue(user, edit one, id))
+  second = outcome(() => practice.show_clue(user, edit other, id))
+  spec is_told_apart = first is :replied(_) and one.saved_clue(id) != other.saved_clue(id)
   proof_only(identical(first, second) and (is_told_apart or look_alike(one, other, user)))
-}
-
-fn refusal_of_clue(user: User, edit db: State, id: Text) -> Refusal? {
-  practice.show_clue(user, edit db, id) catch refusal {
-    return match refusal {
-      CallError(e) => Refusal.call(e)
-      error.Error(e) => Refusal.server(e)
-    }
-  }
-
-  none
 }
 
 // She only gets a pointer that isn't counted once she has solved the puzzle.
