@@ -2,6 +2,7 @@
 import calls { Edit, Seen }
 import server/backend { Staff, Tx }
 import ../share/puzzle_form { is_as_marked, is_well_formed, PuzzleForm, solution_of, Title }
+import ../share/solution { Solution }
 import ./access
 import ./samples
 import ./state { Puzzle, State }
@@ -49,25 +50,23 @@ export mutation add_samples(_: Staff, edit db: State, edit tx: Tx) {
   }
 }
 
+// Saves what the mentor typed, and returns the form as it's now saved.
 export mutation update(
   mentor: Staff,
   edit db: State,
   id: Text,
   change: Edit<PuzzleForm>,
 ) -> PuzzleForm {
+  // The clue, the lines, the constraints, the blocks and the decoys are saved as she typed them.
   claim if succeeds {
-    db.saved_answer(id) is some(now) and any shown: PuzzleForm {
+    any shown: PuzzleForm {
       change.over(shown) returns typed
         and db.saved_clue(id) == typed.written_clue()
-        and if (old db).has_been_tried(id) {
-          typed == PuzzleForm.of(typed.title, typed.task, now, clue: typed.clue)
-            or is_as_marked(now, typed.lines, typed.decoys)
-        } else {
-          is_as_marked(now, typed.lines, typed.decoys)
-        }
+        and has_typed_answer(db, id, typed, was_tried: (old db).has_been_tried(id))
     }
   }
 
+  // An edit doesn't publish or hide the puzzle.
   claim db.puzzles.row(id)?.is_published == (old db).puzzles.row(id)?.is_published
 
   // A puzzle that has been tried can always be reworded, clue and all, whatever its saved lines
@@ -78,41 +77,46 @@ export mutation update(
       and change.over(
         PuzzleForm.of(was.title, was.task, kept, clue: (old db).saved_clue(id))
       ) returns typed
-      and typed == PuzzleForm.of(typed.title, typed.task, kept, clue: typed.clue) {
+      and only_rewords(typed, kept) {
     succeeds
       and db.puzzles.row(id) == Puzzle { ..was, title: typed.title, task: typed.task }
       and db.saved_clue(id) == typed.written_clue()
   }
 
-  (saved, saved_answer) = access.puzzle_with_answer(db, mentor, id)
-  saved_clue = access.clue_of(db, mentor, id)
-  form = change.over(PuzzleForm.of(saved.title, saved.task, saved_answer, clue: saved_clue))
-  PuzzleForm { title, task, lines, decoys, .. } = form
-  clue = form.written_clue()
-  db.set_clue(id, clue)
-
-  // Lines that have been tried aren't tidied again, since that might change them.
-  if db.has_been_tried(id) and form == PuzzleForm.of(title, task, saved_answer, clue: form.clue) {
-    db.puzzles.put(id, Puzzle { ..saved, title, task })
-    return PuzzleForm.of(title, task, saved_answer, clue: clue)
+  FullPuzzle { form: shown, is_published, has_been_tried, .. } = full_puzzle(db, mentor, id)
+  typed = change.over(shown)
+  if has_been_tried {
+    (_, answer) = access.puzzle_with_answer(db, mentor, id)
+    check_keeps_answer(typed, answer)
+  } else {
+    db.set_answer(id, solution_of(typed.lines, typed.decoys))
   }
 
-  answer = solution_of(lines, decoys)
-  if db.has_been_tried(id) and answer != saved_answer {
+  db.puzzles.put(id, Puzzle { title: typed.title, task: typed.task, is_published })
+  db.set_clue(id, typed.written_clue())
+  full_puzzle(db, mentor, id).form
+}
+
+fn check_keeps_answer(typed: PuzzleForm, answer: Solution) {
+  // Lines that she has left alone aren't tidied again, since that might change them.
+  if typed == PuzzleForm.of(typed.title, typed.task, answer, clue: typed.clue) { return }
+  if solution_of(typed.lines, typed.decoys) != answer {
     fail calls.invalid(
       "A learner has tried this puzzle, so its lines can't change. Make a copy, and change that."
     )
   }
+}
 
-  // Each learner's work stays valid, since an answer that has been tried is put back as it was.
-  prove if db.has_been_tried(id) { identical(db.saved_answer(id), some(answer)) }
+// What she typed is tidied as it's saved, apart from a tried puzzle's lines that she left alone.
+spec fn has_typed_answer(db: State, id: Text, typed: PuzzleForm, was_tried: Bool) -> Bool {
+  db.saved_answer(id) is some(answer)
+    and (is_as_marked(answer, typed.lines, typed.decoys)
+      or (was_tried and only_rewords(typed, answer)))
+}
 
-  db.put_puzzle(id, Puzzle { ..saved, title, task }, answer)
-  prove every key: (Text, Text) {
-    db.work.row(key) is none or identical(db.saved_answer(key.0), (old db).saved_answer(key.0))
-  }
-
-  PuzzleForm.of(title, task, answer, clue: clue)
+// Whether the form is just this answer's, with any title, task and clue.
+spec fn only_rewords(typed: PuzzleForm, answer: Solution) -> Bool {
+  typed == PuzzleForm.of(typed.title, typed.task, answer, clue: typed.clue)
 }
 
 // Makes a hidden copy that nobody has tried, and returns its id.

@@ -42,8 +42,7 @@ pub fn State.add_puzzle(edit self, id: Str, take puzzle: Puzzle, take answer: So
   @answers.insert(id, Private(mentors, answer))
 }
 
-pub fn State.put_puzzle(edit self, id: Str, take puzzle: Puzzle, take answer: Solution) {
-  @puzzles.put(id, puzzle)
+pub fn State.set_answer(edit self, id: Str, take answer: Solution) {
   @answers.put(id, Private(mentors, answer))
 }
 

@@ -26,6 +26,11 @@ fn broken_by(
   tx.broken_rule.map(rule => Text(rule.text()))
 }
 
+fn State.put_puzzle(edit self, id: Str, puzzle: Puzzle, answer: Solution) {
+  @puzzles.put(id, puzzle)
+  @set_answer(id, answer)
+}
+
 fn put_work(edit db: State, learner_id: Str, work: Progress) {
   db.work.put(("tea", learner_id), Private(learner_id, work))
 }
