@@ -153,17 +153,12 @@ export mutation remove_decoy(user: User, edit db: State, id: Text) {
     fail calls.invalid("A decoy has just been removed. Have another try before you ask again.")
   }
 
-  prove db.saved_answer(id) is some(found)
-    and work.times_removed(line) < found.decoys.count_of(line)
   work.add_removal(line)
-  spec before = db.saved_work(id, user.id)
-  prove before is some(was) and not was.is_solved() and work.removals.starts_with(was.removals)
-  prove db.saved_answer(id) is some(found)
-    and before is some(was)
-    and (not state.has_lost_only_decoys(found, was) or state.has_lost_only_decoys(found, work))
-  spec helped = work
+  spec with_removal = work
   db.work.put((id, user.id), Private(user.id, work))
-  prove identical(db.saved_work(id, user.id), some(helped))
+
+  // The proof that saved data stays valid needs to be told that this is the row that's read back.
+  prove identical(db.saved_work(id, user.id), some(with_removal))
 }
 
 // Records that she asked, which counts as help. The clue is then on her board.
