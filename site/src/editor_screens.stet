@@ -1,4 +1,8 @@
 // Where a mentor writes a puzzle, or changes one.
+//
+// Each screen has a form of its own, since one's draft starts blank and the other's follows a saved
+// puzzle. Stet only allows `drafts.Autosave` and `form.reset()` in a form's own markup, so those
+// can't move into FormEnd with the rest.
 import drafts
 import editing { Draft }
 import router
@@ -37,19 +41,13 @@ view NewPuzzleScreen() at "/puzzles/new" in Shell {
   >
     <PuzzleFields draft={edit @draft} is_locked={false}/>
     <drafts.Autosave name={@own.name}/>
-    <OtherDrafts own={@own}/>
-    <footer>
-      <button class="primary">"Save"</button>
-      <button
-        type="button"
-        on.click={
-          form.reset()
-          router.push("/")
-        }
-      >
-        "Cancel"
-      </button>
-    </footer>
+    <FormEnd
+      own={@own}
+      on.click={
+        form.reset()
+        router.push("/")
+      }
+    />
   </form>
 }
 
@@ -81,20 +79,23 @@ view EditPuzzleScreen(id: Text) at "/puzzles/{id}/edit" in Shell {
       }
     />
     <drafts.Autosave name={@own.name}/>
-    <OtherDrafts own={@own}/>
-    <footer>
-      <button class="primary">"Save"</button>
-      <button
-        type="button"
-        on.click={
-          form.reset()
-          router.push("/puzzles/{id}/results")
-        }
-      >
-        "Cancel"
-      </button>
-    </footer>
+    <FormEnd
+      own={@own}
+      on.click={
+        form.reset()
+        router.push("/puzzles/{id}/results")
+      }
+    />
   </form>
+}
+
+// `button` is Cancel, so its `on.click` says what canceling does.
+view FormEnd(own: own_draft, ...button) {
+  <OtherDrafts own={own}/>
+  <footer>
+    <button class="primary">"Save"</button>
+    <button type="button" ...>"Cancel"</button>
+  </footer>
 }
 
 view PuzzleFields(edit draft: Draft<PuzzleForm>, is_locked: Bool) {

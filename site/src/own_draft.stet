@@ -4,6 +4,9 @@
 // any draft of its name as it opens, even from another tab. So at such an address a form's drafts
 // are numbered, and a tab holds a number of its own for as long as it shows the form. At a secure
 // address nothing is held, and the number is always 0.
+//
+// Each number's holder has a key of its own, so that no tab writes over what another holds. That's
+// why this uses Storage directly: a `storage.slot` has one key, and these aren't known in advance.
 import browser
 import drafts
 import page
@@ -43,6 +46,7 @@ pub helper own_draft(form_name: Text) {
   var is_open = true
   var holders = read_holders(form_name)
 
+  // A watch goes by prefix, and every holder's key begins with the first one's.
   live _other_tabs =
     storage.watch(holder_key(form_name, 0), on.outside_change: @holders = read_holders(form_name))
 
