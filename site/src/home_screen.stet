@@ -4,7 +4,7 @@ import ../../src/account
 import ../../src/practice { Card }
 import ./layout { Shell }
 import ./mentor_home { MentorHome }
-import ./parts { StandingBadge }
+import ./standings { is_solved, StandingBadge }
 
 view HomeScreen() at "/" in Shell {
   live me = await Server.account.me()
@@ -14,13 +14,12 @@ view HomeScreen() at "/" in Shell {
 }
 
 view LearnerHome(name: Str, cards: [Card]) {
-  live solved = cards.count(card => card.standing is :helped | :unaided)
+  live solved = cards.count(card => is_solved(card.standing))
   live unaided = cards.count(card => card.standing is :unaided)
 
   // A puzzle that she has begun comes before a new one.
-  live next = cards
-    .filter(card => card.standing is :untried | :trying)
-    .min_by(card => card.standing is :untried)
+  live next =
+    cards.filter(card => not is_solved(card.standing)).min_by(card => card.standing is :untried)
 
   <header>
     <hgroup>

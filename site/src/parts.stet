@@ -1,28 +1,6 @@
 // Small pieces that both learners' and mentors' screens use.
 import icons { Icon }
-import ../../src/progress { Standing }
 import ./indentation
-
-pub table label_of(standing: Standing) -> Str {
-  :untried => "Not started"
-  :trying  => "Still trying"
-  :helped  => "Solved with help"
-  :unaided => "Solved unaided"
-}
-
-pub view StandingBadge(standing: Standing) {
-  <span
-    class="badge"
-    class.success={standing is :unaided}
-    class.primary={standing is :helped}
-    class.warning={standing is :trying}
-  >
-    if standing is :unaided { <Icon name={icons.star}/> }
-    if standing is :helped { <Icon name={icons.check}/> }
-    if standing is :trying { <Icon name={icons.ellipsis}/> }
-    {label_of(standing)}
-  </span>
-}
 
 // A program to read. `marked` is the position of a line to point out.
 pub view Listing(lines: [Text], marked: Int? = none) {

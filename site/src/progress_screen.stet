@@ -1,10 +1,9 @@
 // The whole club at a glance, with a row for each learner.
-import icons { Icon }
 import extra/data_table { column, DataTable }
 import ../../src/progress { Standing }
 import ../../src/results { Mark }
 import ./layout { Shell }
-import ./parts { label_of, StandingBadge }
+import ./standings { label_of, StandingBadge, StandingIcon }
 
 const columns = [
   column("name", "Learner", width: 200),
@@ -47,8 +46,6 @@ view Square(mark: Mark) {
     data-tip={@label}
   >
     "{mark.number}"
-    if mark.standing is :unaided { <Icon name={icons.star}/> }
-    if mark.standing is :helped { <Icon name={icons.check}/> }
-    if mark.standing is :trying { <Icon name={icons.ellipsis}/> }
+    <StandingIcon standing={mark.standing}/>
   </a>
 }

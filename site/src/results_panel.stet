@@ -5,7 +5,8 @@ import widgets/relative_time { RelativeTime }
 import ../../src/common_mistakes { CommonMistake, Slip }
 import ../../src/progress { Standing }
 import ../../src/results { LearnerResult, PastTry, Results }
-import ./parts { label_of, Listing, StandingBadge }
+import ./parts { Listing }
+import ./standings { label_of, StandingBadge }
 
 const columns = [
   column("name", "Learner", cell_class: "wrap"),

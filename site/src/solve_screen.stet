@@ -7,8 +7,9 @@ import ../../share/help
 import ../../src/account
 import ../../src/practice { Board, Verdict }
 import ./layout { Shell }
-import ./parts { BackLink, ClueNote, Listing, StandingBadge }
+import ./parts { BackLink, ClueNote, Listing }
 import ./spare_lines { limited_to }
+import ./standings { is_solved, StandingBadge, StandingIcon }
 import ./workbench { Workbench }
 
 // A learner's program, if she has changed it since her last check. It's kept on her device until
@@ -21,8 +22,7 @@ view SolveScreen(id: Text) at "/puzzles/{id}" in Shell {
   live me = await Server.account.me()
   live board = await Server.practice.board(id)
   live cards = await Server.practice.list()
-  live next_id =
-    @cards.first_where(card => card.id != id and card.standing is :untried | :trying)?.id
+  live next_id = @cards.first_where(card => card.id != id and not is_solved(card.standing))?.id
   live unchecked = storage.slot("program {id}", Unchecked {})
   var is_practicing = false
 
@@ -60,7 +60,7 @@ view SolveScreen(id: Text) at "/puzzles/{id}" in Shell {
     <Practice id={id} board={@board} is_mentor>
       "This is what a learner sees. Your tries aren't saved."
     </Practice>
-  } else if @board.standing is :untried | :trying {
+  } else if not is_solved(@board.standing) {
     <Workbench
       pile={@board.pile}
       picked={@unchecked.value.program else (@board.latest?.program else [])}
@@ -172,7 +172,7 @@ view Solved(board: Board, next_id: Text?, on.practice) {
   <div class="solved card">
     <div class="stack">
       <span class="medal is-{board.standing.name}">
-        <Icon name={if board.standing is :unaided { icons.star } else { icons.check }}/>
+        <StandingIcon standing={board.standing}/>
       </span>
       <h2 tabindex="-1" autofocus>
         if board.standing is :unaided { "You solved it unaided!" } else { "You solved it!" }
