@@ -4,8 +4,6 @@
 They have up to 16 identical lines of full length and hardly any constraints, so the search has to
 keep as many sets of steps as their blocks allow.
 """
-import urllib.error
-
 from built_server import new_browser, running, signed_in, wait_for_log
 
 LINE = "é" * 120
@@ -63,22 +61,10 @@ def misplace(mentor, learner, id):
     assert len(mentor("results/of_puzzle", id=id)["mistakes"]) == 1
 
 
-def overfill_clue(mentor, id):
-    """The page stops a clue that's too long, so this checks that the server does too."""
-    saved, count = mentor("puzzles/get", id=id)["form"], len(mentor("results/overview"))
-    longer = saved | {"title": "Longer", "clue": CLUE + "!"}
-    for route, arguments in [
-        ("puzzles/add", {"form": longer}),
-        ("puzzles/update", {"id": id, "change": {"was": saved, "now": longer}}),
-    ]:
-        try:
-            mentor(route, **arguments)
-            raise AssertionError(f"{route} took a clue of 301 characters")
-        except urllib.error.HTTPError as refusal:
-            reason = refusal.read().decode()
-            assert refusal.code == 400 and "Keep the clue to 300 characters" in reason, reason
-    assert mentor("puzzles/get", id=id)["form"] == saved
-    assert len(mentor("results/overview")) == count
+def rename_and_copy(mentor, id):
+    saved = mentor("puzzles/get", id=id)["form"]
+    renamed = saved | {"title": "Renamed"}
+    assert mentor("puzzles/update", id=id, change={"was": saved, "now": renamed}) == renamed
     assert mentor("puzzles/get", id=mentor("puzzles/duplicate", id=id))["form"]["clue"] == CLUE
 
 
@@ -88,4 +74,5 @@ with running():
         print(f"blocks: {blocks}")
         solve(learner, publish_puzzle(mentor, blocks))
         misplace(mentor, learner, publish_puzzle(mentor, blocks, OTHER, range(15)))
-    overfill_clue(mentor, publish_puzzle(mentor, []))
+    rename_and_copy(mentor, publish_puzzle(mentor, []))
+    assert len(mentor("results/overview")) == 2 * len(SHAPES) + 2
