@@ -1,10 +1,10 @@
 // A mentor looks after the club's puzzles through the page.
 import calls { Edit }
-import test_tabs { BrowserTab, css }
+import test_tabs { css, open_tab }
 import server/scenarios { becomes_true, wait }
 import ../share/puzzle_form { PuzzleForm, tea_form }
 import ../share/solution { two_claps }
-import ./account { joined, signed_in }
+import ./account { join_by_form, joined, signed_in }
 import ./main { play }
 import ./practice
 import ./puzzles
@@ -12,9 +12,35 @@ import ./support/club {
   ask_for_clue, ask_for_removal, busy_club, check_each, correct, kettle_form, kettle_lines,
   poured_early, published, published_chain, salted,
 }
-import ./support/screens { pick, pointed_out, program, table_column }
+import ./support/screens { marked_numbers, pick, pointed_out, program, table_column }
 
 with scenarios, test_tabs
+
+test "the example in README.md goes as it says" {
+  play(() => {
+    (mentor, ann) = (signed_in("admin").open_tab("/"), open_tab("/", browser: "private"))
+    mentor.click("Add the sample puzzles")
+    join_by_form(ann, "Ann")
+    ann.click("A cup of tea")
+    pick(ann, [
+      "boil the kettle", "fill the kettle with water", "put a tea bag in the cup",
+      "pour the water into the cup", "take the tea bag out",
+    ])
+    ann.click("Check my program")
+    expect marked_numbers(ann) == ["1"]
+    expect ann.has_text(css("main"), "Not yet. “boil the kettle” doesn't fit at line 1.")
+    ann.click("Move down line 1, boil the kettle")
+    ann.click("Check my program")
+    expect ann.is_visible("You solved it unaided!")
+
+    mentor.click("A cup of tea")
+    expect [1, 2, 3].map(it => table_column(mentor, it)) == [["Ann"], ["Solved unaided"], ["2"]]
+    expect mentor.texts(css(".mistakes p"))
+      == ["Placed boil the kettle before fill the kettle with water"]
+    mentor.click("See Ann's tries")
+    expect mentor.texts(css(".attempt h3")) == ["Try 1", "Try 2"]
+  })
+}
 
 test "the list counts each puzzle's results" {
   play(() => {
